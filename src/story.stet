@@ -1,0 +1,60 @@
+// The story of the theft, and how a mask's habit changes it in the telling.
+
+// A place on a detail's scale: from small to large, cheap to precious, or early to late.
+pub type Rank = Int where 1 <= it <= 5
+
+pub table Detail | words: [Str; 5] {
+  thief          | ["mouse", "child", "baker", "guard", "giant"]
+  loot           | ["bead", "brush", "wig", "pearl", "crown"]
+  hour           | ["dawn", "noon", "tea", "dusk", "night"]
+}
+
+pub fn Detail.word(self, rank: Rank) -> Str { @words[rank - 1] }
+
+pub data Story { thief: Rank, loot: Rank, hour: Rank }
+
+pub fn Story.rank(self, detail: Detail) -> Rank {
+  match detail {
+    :thief => @thief
+    :loot => @loot
+    :hour => @hour
+  }
+}
+
+pub type Quirk = repeats | reverses | exaggerates
+
+fn Quirk.apply(self, rank: Rank) -> Rank {
+  match self {
+    :repeats => rank
+    :reverses => 6 - rank
+    :exaggerates => min(rank + 1, 5)
+  }
+}
+
+pub data Habit { quirk: Quirk, detail: Detail }
+
+// The habits as the player is taught them: only one detail can change, and it stays put, moves to
+// the mirror image of its place on the scale, or moves up a step if there's room.
+pub spec fn is_retelling(habit: Habit, heard: Story, told: Story) -> Bool {
+  before = heard.rank(habit.detail)
+  after = told.rank(habit.detail)
+  (habit.detail is :thief or told.thief == heard.thief)
+    and (habit.detail is :loot or told.loot == heard.loot)
+    and (habit.detail is :hour or told.hour == heard.hour)
+    and match habit.quirk {
+      :repeats => after == before
+      :reverses => after - 1 == 5 - before
+      :exaggerates => if before == 5 { after == 5 } else { after == before + 1 }
+    }
+}
+
+// Returns what a mask with this habit says after it has heard that story.
+pub fn Habit.retell(self, heard: Story) -> Story {
+  claim every told: Story { is_retelling(self, heard, told) == (told == result) }
+
+  match @detail {
+    :thief => Story { ..heard, thief: @quirk.apply(heard.thief) }
+    :loot => Story { ..heard, loot: @quirk.apply(heard.loot) }
+    :hour => Story { ..heard, hour: @quirk.apply(heard.hour) }
+  }
+}
