@@ -1,0 +1,58 @@
+// A small case that's worked out by hand, for other modules' tests.
+//
+//     Fox?  reverses thief  ->  King  exaggerates thief  ->  Owl   repeats hour
+//      |
+//      v
+//     Pig   exaggerates loot -> Cat?  reverses hour      ->  Bat?  reverses loot
+//
+// Fox saw a child take the pearl at noon. A question mark means a suspect.
+import ./rumor { Account, Rumor, Solution }
+import ./story { Detail, Habit, Story }
+import ./wall { Face, Mask, Wall }
+
+pub const fox = 0
+pub const king = 1
+pub const owl = 2
+pub const pig = 3
+pub const cat = 4
+pub const bat = 5
+
+fn mask(place: u8, face: Face, detail: Detail, take speaks_of: List<Detail>) -> Mask {
+  Mask {
+    face,
+    row: place / 3,
+    column: place % 3,
+    habit: Habit { quirk: face.quirk, detail },
+    speaks_of,
+    is_suspect: face is :fox | :cat | :bat,
+  }
+}
+
+pub fn sample_wall() -> Wall {
+  Wall {
+    masks: [
+      mask(fox, :fox, :thief, [:loot, :hour]),
+      mask(king, :king, :thief, [:thief, :loot]),
+      mask(owl, :owl, :hour, [:thief, :hour]),
+      mask(pig, :pig, :loot, [:thief, :loot]),
+      mask(cat, :cat, :hour, [:thief, :hour]),
+      mask(bat, :bat, :loot, [:loot, :hour]),
+    ],
+  }
+}
+
+pub const truth = Solution { witness: fox, event: Story { thief: 2, loot: 4, hour: 2 } }
+
+pub fn sample_rumor() -> Rumor {
+  Rumor {
+    solution: truth,
+    accounts: [
+      Account { teller: none, story: truth.event, turn: 0 },
+      Account { teller: fox, story: Story { thief: 3, loot: 4, hour: 2 }, turn: 1 },
+      Account { teller: king, story: Story { thief: 3, loot: 4, hour: 2 }, turn: 2 },
+      Account { teller: fox, story: Story { thief: 2, loot: 5, hour: 2 }, turn: 1 },
+      Account { teller: pig, story: Story { thief: 2, loot: 5, hour: 4 }, turn: 2 },
+      Account { teller: cat, story: Story { thief: 2, loot: 1, hour: 4 }, turn: 3 },
+    ],
+  }
+}
