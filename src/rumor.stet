@@ -98,3 +98,29 @@ pub fn Account.reply(self, topic: Topic) -> Reply {
     :teller => if @teller is some(teller) { :told_by(teller) } else { :saw_it }
   }
 }
+
+pub fn Reply.topic(self) -> Topic {
+  if self is :heard(detail, _) { :detail(detail) } else { :teller }
+}
+
+// A reply, and the mask that gave it.
+pub data Clue { place: Place, reply: Reply }
+
+pub fn Clue.question(self) -> Question { Question { place: @place, topic: @reply.topic() } }
+
+// Whether the mask really would say that, under this rumor.
+pub spec fn Rumor.gives(self, clue: Clue) -> Bool {
+  clue.place < @accounts.size and match clue.reply {
+    :heard(detail, rank) => @accounts[clue.place].story.rank(detail) == rank
+    :told_by(teller) => @accounts[clue.place].teller == some(teller)
+    :saw_it => @accounts[clue.place].teller is none
+  }
+}
+
+pub fn Rumor.answer(self, question: Question) -> Clue {
+  require question.place < @accounts.size
+
+  claim @gives(result) and result.question() == question
+
+  Clue { place: question.place, reply: @accounts[question.place].reply(question.topic) }
+}

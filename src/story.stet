@@ -21,6 +21,19 @@ pub fn Story.rank(self, detail: Detail) -> Rank {
   }
 }
 
+pub const story_count = 5 * 5 * 5
+
+pub spec fn Story.number(self) -> Int { (@thief - 1) * 25 + (@loot - 1) * 5 + @hour - 1 }
+
+// Each possible story has a number, for trying them all or drawing one.
+pub fn Story.numbered(number: Int) -> Story {
+  require 0 <= number < story_count
+
+  claim every story: Story { (story.number() == number) == (story == result) }
+
+  Story { thief: number / 25 + 1, loot: number / 5 % 5 + 1, hour: number % 5 + 1 }
+}
+
 pub type Quirk = repeats | reverses | exaggerates
 
 fn Quirk.apply(self, rank: Rank) -> Rank {

@@ -1,0 +1,74 @@
+// A slow, plain model of the spec, which calls none of the game's code. It tries every eyewitness,
+// every teller for each mask and every event.
+import ./rumor { Clue, Solution }
+import ./story { Detail, Rank, Story }
+import ./wall { Wall }
+
+// Returns each way to give the masks tellers, where an eyewitness is its own. Some have loops.
+fn routes(wall: Wall, clues: [Clue], witness: Int) -> List<List<Int>> {
+  var found: List<List<Int>> = [[]]
+  for place, mask in wall.masks {
+    var longer = List<List<Int>>()
+    for teller, other in wall.masks {
+      rows = Int(mask.row) - Int(other.row)
+      columns = Int(mask.column) - Int(other.column)
+      is_allowed = if place == witness {
+        teller == place
+      } else {
+        rows * rows + columns * columns == 1
+      }
+
+      is_denied =
+        clues.any(clue => clue.place == place and clue.reply is :told_by(named) and named != teller)
+      if is_allowed and not is_denied {
+        for route in found { longer.push(route + [teller]) }
+      }
+    }
+
+    found = longer
+  }
+
+  found
+}
+
+// Returns what a mask says of one detail, or none if its tellers go round in a loop.
+fn said(wall: Wall, route: [Int], place: Int, detail: Detail, real: Int, depth: Int = 0) -> Int? {
+  if route[place] == place { return real }
+  if depth > route.size { return none }
+  heard = try said(wall, route, route[place], detail, real, depth + 1)
+  habit = wall.masks[place].habit
+  if habit.detail != detail { return heard }
+  match habit.quirk {
+    :repeats => heard
+    :reverses => [5, 4, 3, 2, 1][heard - 1]
+    :exaggerates => [2, 3, 4, 5, 5][heard - 1]
+  }
+}
+
+fn fitting_ranks(wall: Wall, clues: [Clue], route: [Int], detail: Detail) -> List<Rank> {
+  ranks: List<Rank> = [1, 2, 3, 4, 5]
+  ranks.filter(real => clues.all(clue => match clue.reply {
+    :heard(about, rank) if about == detail =>
+      said(wall, route, clue.place, detail, real) == some(Int(rank))
+    else => true
+  }))
+}
+
+// Returns every solution that could have led to these clues.
+pub fn fitting_solutions(wall: Wall, clues: [Clue]) -> Set<Solution> {
+  var found = Set<Solution>()
+  for witness in 0..wall.masks.size {
+    for route in routes(wall, clues, witness) {
+      if route.any(teller => said(wall, route, teller, :hour, 1) is none) { continue }
+      for thief in fitting_ranks(wall, clues, route, :thief) {
+        for loot in fitting_ranks(wall, clues, route, :loot) {
+          for hour in fitting_ranks(wall, clues, route, :hour) {
+            found.add(Solution { witness, event: Story { thief, loot, hour } })
+          }
+        }
+      }
+    }
+  }
+
+  found
+}
