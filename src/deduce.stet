@@ -8,8 +8,11 @@ import ./rumor { Clue, Rumor, Solution, is_honest }
 import ./story { Story, story_count }
 import ./wall { Place, Wall }
 
+// Whether a player who knows the rules and these clues has to allow for this rumor.
 pub spec fn fits(wall: Wall, clues: [Clue], rumor: Rumor) -> Bool {
-  rumor.follows_rules(wall) and every clue in clues { rumor.gives(clue) }
+  rumor.follows_rules(wall)
+    and wall.masks[rumor.solution.witness].is_suspect
+    and every clue in clues { rumor.gives(clue) }
 }
 
 // A story that a mask might be telling.
@@ -58,14 +61,15 @@ pub fn rules_out(wall: Wall, clues: [Clue], solution: Solution) -> Bool {
   }
 
   first = Telling { place: solution.witness, story: solution.event }
-  if not allows(clues, first, none) { return true }
+  if not wall.masks[first.place].is_suspect or not allows(clues, first, none) { return true }
 
-  var tellings: List<Telling> = [first], done = 0
+  var tellings: List<Telling> = [first], seen = Set.of([first]), done = 0
   var is_reached = List.filled(wall.masks.size, false)
   is_reached[first.place] = true
   while is_reached.has(false) {
     invariant 0 <= done <= tellings.size and tellings.has(first)
     invariant is_reached.size == wall.masks.size
+    invariant every telling in seen { tellings.has(telling) }
     invariant every telling in tellings {
       telling.place < is_reached.size and is_reached[telling.place]
     }
@@ -91,6 +95,7 @@ pub fn rules_out(wall: Wall, clues: [Clue], solution: Solution) -> Bool {
     for listener in 0..wall.masks.size {
       invariant before.size <= tellings.size and tellings[..before.size] == before
       invariant is_reached.size == wall.masks.size
+      invariant every telling in seen { tellings.has(telling) }
       invariant every telling in tellings {
         telling.place < is_reached.size and is_reached[telling.place]
       }
@@ -100,7 +105,9 @@ pub fn rules_out(wall: Wall, clues: [Clue], solution: Solution) -> Bool {
       }
 
       telling = pass_on(wall, clues, first.place, from, listener) else continue
-      tellings.push_unique(telling)
+      if seen.has(telling) { continue }
+      seen.add(telling)
+      tellings.push(telling)
       is_reached[listener] = true
     }
 

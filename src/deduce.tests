@@ -11,14 +11,13 @@ test "all of the sample's replies settle it, and only for the truth" {
   expect not settles(sample_wall(), all_clues(), Solution { ..truth, witness: cat })
 }
 
-test "with no clues, nothing is ruled out" (event: Story) {
-  expect not rules_out(sample_wall(), [], Solution { witness: each(fox, king, bat), event })
+test "with no clues, no suspect is ruled out" (event: Story) {
+  expect not rules_out(sample_wall(), [], Solution { witness: each(fox, cat, bat), event })
   expect not settles(sample_wall(), [], truth)
 }
 
-test "a mask that names its teller isn't the eyewitness" {
-  clue = Clue { place: king, reply: :told_by(fox) }
-  expect rules_out(sample_wall(), [clue], Solution { ..truth, witness: king })
+test "a mask that's willing to name its teller isn't the eyewitness" {
+  expect rules_out(sample_wall(), [], Solution { ..truth, witness: king })
 }
 
 test "an exaggerated giant may have been a guard or a giant" {
@@ -31,12 +30,14 @@ test "an exaggerated giant may have been a guard or a giant" {
   expect rules_out(sample_wall(), clues, solution) == (thief < 4)
 }
 
-test "what the model allows is never ruled out" (is_asked: [Bool; 15]) {
+test "a suspect's story that the model allows is never ruled out" (is_asked: [Bool; 15]) {
   var clues = List<Clue>()
   for at, clue in all_clues() {
     if is_asked[at] { clues.push(clue) }
   }
 
   wall = sample_wall()
-  for solution in fitting_solutions(wall, clues) { expect not rules_out(wall, clues, solution) }
+  for solution in fitting_solutions(wall, clues) {
+    expect rules_out(wall, clues, solution) == not wall.masks[solution.witness].is_suspect
+  }
 }

@@ -6,6 +6,7 @@
 //     Pig   exaggerates loot -> Cat?  reverses hour      ->  Bat?  reverses loot
 //
 // Fox saw a child take the pearl at noon. A question mark means a suspect.
+import ./case { Case }
 import ./rumor { Account, Rumor, Solution }
 import ./story { Detail, Habit, Story }
 import ./wall { Face, Mask, Wall }
@@ -55,4 +56,8 @@ pub fn sample_rumor() -> Rumor {
       Account { teller: cat, story: Story { thief: 2, loot: 1, hour: 4 }, turn: 3 },
     ],
   }
+}
+
+pub fn sample_case() -> Case {
+  Case.if_fair(sample_wall(), sample_rumor()) else panic("the sample isn't fair")
 }
