@@ -1,0 +1,108 @@
+// One case in play: the questions, the notebook and the accusations.
+import ./case { Case }
+import ./deduce { fits, rules_out, settles }
+import ./rumor { Clue, Rumor, Solution }
+import ./wall { Question }
+
+pub const max_accusations = 3
+
+pub type Game {
+  pub readonly case: Case,
+  // The replies so far, in the order that they were given.
+  pub readonly notebook: List<Clue> = [],
+  pub readonly questions_asked: Size = 0,
+  pub readonly has_heard_enough: Bool = false,
+  pub readonly accusations: List<Solution> = [],
+}
+  claim every clue in @notebook {
+    @case.rumor.gives(clue) and @case.wall.is_available(clue.question())
+  }
+  claim every rumor: Rumor {
+    if @has_heard_enough and fits(@case.wall, @notebook, rumor) {
+      rumor.solution == @case.rumor.solution
+    }
+  }
+
+pub fn Game.new(take case: Case) -> Game {
+  claim result.notebook.is_empty() and result.accusations.is_empty()
+
+  Game { case }
+}
+
+pub fn Game.is_solved(self) -> Bool { @accusations.has(@case.rumor.solution) }
+
+pub fn Game.is_over(self) -> Bool { @is_solved() or @accusations.size >= max_accusations }
+
+pub fn Game.noted(self, question: Question) -> Clue? {
+  @notebook.first_where(clue => clue.question() == question)
+}
+
+// `blurted` is a detail that a mask which repeats it has added unasked.
+pub type Answer = refused | again(Clue) | fresh(clue: Clue, blurted: Clue?)
+
+pub fn Game.ask(edit self, question: Question) -> Answer {
+  claim (result is :refused) == not @case.wall.is_available(question)
+  claim identical(@case, old @case) and @accusations == old @accusations
+  claim match result {
+    :refused => identical(self, old self)
+    :again(clue) =>
+      identical(self, old self) and @notebook.has(clue) and clue.question() == question
+    :fresh(clue, blurted) => clue.question() == question
+      and (every earlier in old @notebook { earlier.question() != question })
+      and @questions_asked == old @questions_asked + 1
+      and match blurted {
+        none => @notebook == old @notebook + [clue]
+        some(extra) => @notebook == old @notebook + [clue, extra] and extra.place == question.place
+      }
+  }
+
+  if not @case.wall.is_available(question) { return :refused }
+  if @noted(question) is some(earlier) { return :again(earlier) }
+
+  clue = @case.rumor.answer(question)
+  blurted = @blurted_after(question)
+  @notebook.push(clue)
+  if blurted is some(extra) { @notebook.push(extra) }
+  @questions_asked += 1
+  @has_heard_enough = @has_heard_enough or settles(@case.wall, @notebook, @case.rumor.solution)
+  :fresh(clue, blurted)
+}
+
+fn Game.blurted_after(self, question: Question) -> Clue? {
+  require question.place < @case.wall.masks.size
+
+  habit = @case.wall.masks[question.place].habit
+  favorite = Question { place: question.place, topic: :detail(habit.detail) }
+  if habit.quirk is not :repeats or favorite == question { return none }
+  if not @case.wall.is_available(favorite) or @noted(favorite) is not none { return none }
+  @case.rumor.answer(favorite)
+}
+
+pub type Verdict =
+  | right
+  | contradicted  // It's wrong, and the notebook already showed that.
+  | wrong
+  | not_a_suspect  // This and the next cost nothing.
+  | tried_before
+
+pub fn Game.accuse(edit self, guess: Solution) -> Verdict {
+  require not @is_over(), guess.witness < @case.wall.masks.size
+
+  claim (result is :right) == (guess == @case.rumor.solution)
+  claim @is_solved() == (result is :right)
+  claim every rumor: Rumor {
+    if result is :contradicted and fits(@case.wall, @notebook, rumor) { rumor.solution != guess }
+  }
+
+  claim if result is :not_a_suspect | :tried_before {
+    identical(self, old self)
+  } else {
+    identical(self, Game { ..old self, accusations: old @accusations + [guess] })
+  }
+
+  if not @case.wall.masks[guess.witness].is_suspect { return :not_a_suspect }
+  if @accusations.has(guess) { return :tried_before }
+  @accusations.push(guess)
+  if guess == @case.rumor.solution { return :right }
+  if rules_out(@case.wall, @notebook, guess) { :contradicted } else { :wrong }
+}

@@ -1,0 +1,58 @@
+import ./deal { Level, deal }
+import ./model { fitting_solutions }
+import ./samples { bat, cat, fox, king, owl, sample_case, truth }
+import ./story { Story }
+
+test "a question is counted once, and a refusal never" {
+  var game = Game.new(sample_case())
+  clue = Clue { place: king, reply: :heard(:thief, 3) }
+  expect game.ask(clue.question()) == :fresh(clue, none)
+  expect game.ask(clue.question()) == :again(clue)
+  expect game.ask(Question { place: fox, topic: :teller }) is :refused
+  expect game.ask(Question { place: king, topic: :detail(:hour) }) is :refused
+  expect game.questions_asked == 1 and game.notebook == [clue]
+}
+
+test "a mask that repeats a detail blurts it out for free, once" {
+  var game = Game.new(sample_case())
+  teller = Clue { place: owl, reply: :told_by(king) }
+  hour = Clue { place: owl, reply: :heard(:hour, 2) }
+  expect game.ask(teller.question()) == :fresh(teller, hour)
+  expect game.ask(hour.question()) == :again(hour)
+  expect game.ask(Question { place: owl, topic: :detail(:thief) }) is :fresh(_, none)
+  expect game.questions_asked == 2
+}
+
+test "asking everything is enough, and by the model it's never said too soon" (
+  level: Level,
+  number: Int,
+) {
+  var game = Game.new(deal(level, number))
+  wall = copy game.case.wall
+  for question in wall.available_questions() {
+    if not game.has_heard_enough { _ = game.ask(question) }
+  }
+
+  expect game.has_heard_enough
+  open = fitting_solutions(wall, game.notebook).filter(it => wall.masks[it.witness].is_suspect)
+  expect open.keys() == [game.case.rumor.solution]
+}
+
+test "the third wrong accusation ends the case, and slips aren't counted" {
+  var game = Game.new(sample_case())
+  _ = game.ask(Question { place: fox, topic: :detail(:loot) })
+  expect game.accuse(Solution { ..truth, witness: king }) is :not_a_suspect
+  expect game.accuse(Solution { ..truth, witness: bat }) is :wrong
+  expect game.accuse(Solution { ..truth, witness: bat }) is :tried_before
+  expect game.accuse(Solution { ..truth, event: Story { ..truth.event, loot: 1 } }) is :contradicted
+  expect not game.is_over()
+  expect game.accuse(Solution { ..truth, witness: cat }) is :wrong
+  expect game.is_over() and not game.is_solved()
+}
+
+test "the last accusation can still win" {
+  var game = Game.new(sample_case())
+  for witness in [bat, cat] { _ = game.accuse(Solution { ..truth, witness }) }
+  expect game.accuse(truth) is :right
+  expect game.is_over() and game.is_solved()
+}
