@@ -1,0 +1,65 @@
+import ./samples { fox, king, sample_wall, truth }
+
+fn parsed(line: Str) -> Command { parse(sample_wall(), line) }
+
+fn complaint(line: Str) -> Text {
+  _ = parsed(line) catch e { return e.message }
+  "none"
+}
+
+test "a question can be terse or a sentence" {
+  loot = each(
+    "fox loot",
+    "f l",
+    " LOOT  Fox ",
+    "What did Fox hear about the loot?",
+    "fox, what was stolen",
+  )
+  expect parsed(loot) == :ask(fox, [:detail(:loot)])
+  expect parsed(each("king who", "k w", "King, who told you?", "who told king"))
+    == :ask(king, [:teller])
+}
+
+test "a line can ask about several details" {
+  expect parsed("fox hour loot hour") == :ask(fox, [:detail(:hour), :detail(:loot)])
+  expect parsed(each("fox all", "f a", "what did fox hear?"))
+    == :ask(fox, [:detail(:loot), :detail(:hour)])
+}
+
+test "who the thief was isn't a question about the teller" {
+  expect parsed("king, who was the thief?") == :ask(king, [:detail(:thief)])
+}
+
+test "an accusation takes its details in any order" {
+  line = each(
+    "accuse fox child pearl noon",
+    "a f no ch p",
+    "accuse Fox saw a child take the pearl at noon.",
+  )
+  expect parsed(line) == :accuse(truth)
+}
+
+test "every solution can be typed" (event: Story) {
+  details = Detail.all.map(detail => detail.word(event.rank(detail))).join(" ")
+  expect parsed("accuse king {details}") == :accuse(Solution { witness: king, event })
+}
+
+test "a line that isn't a command says what it lacks" {
+  expect complaint("?") == "Name a mask and a topic."
+  expect complaint("fox") == "Ask Fox what? Add thief, loot, hour, all or who."
+  expect complaint(each("loot", "fox king loot")) == "Name one mask and a topic."
+  expect complaint("sun loot") == "\"sun\" isn't a word that fits here."
+  expect complaint("accuse") == "Name the eyewitness, then the thief, loot and hour."
+  expect complaint("accuse fox c") == "\"c\" could be child or crown."
+  expect complaint("accuse fox child wig") == "Name one hour: dawn, noon, tea, dusk, night."
+  expect complaint("accuse fox child giant wig tea")
+    == "Name one thief: mouse, child, baker, guard, giant."
+}
+
+test "quit has to be typed in full, and alone" {
+  expect parsed("quit") is :quit
+  expect complaint("q") == "\"q\" isn't a word that fits here."
+  expect complaint("quit fox") == "Type \"quit\" by itself."
+}
+
+test "no line makes it panic" (line: Text) { _ = complaint(line) }
