@@ -1,0 +1,47 @@
+import ./samples { king, sample_case }
+
+fn after(lines: [Str]) -> App {
+  var app = App { level: :easy, number: 1, game: Game.new(sample_case()) }
+  for line in lines {
+    app.typed = line
+    app.enter_line()
+  }
+
+  app
+}
+
+fn last_said(lines: [Str]) -> Text { after(lines).dialogue.last()?.text else "" }
+
+test "a mask answers in its own voice" {
+  expect last_said(["king who"]) == `"Hear ye! I had it from Fox."`
+  expect last_said(["bat all"]) == `"Eek! They took the bead. It happened at dusk."`
+  expect last_said(["fox who"]) == `"Just between us: I never name my sources."`
+  expect last_said(["fox thief"]) == `"Just between us: The thief? My lips are sealed."`
+  expect after(["king who"]).speaking() == king
+}
+
+test "a blurted detail is said once" {
+  expect last_said([each("owl thief", "owl all")])
+    == `"Hoo, hoo. It was a baker. It happened at noon."`
+}
+
+test "slips cost nothing" {
+  app = after([
+    "king who", "", "kong who", "king", "king who", "fox who", "accuse fox", "a king ch p no",
+  ])
+  expect app.game.questions_asked == 1 and app.game.accusations.is_empty()
+}
+
+test "accusations are answered" {
+  expect last_said(["a fox child pearl noon"]) == "Solved! Fox saw a child take the pearl at noon."
+  expect last_said(["a cat child pearl noon"]) == "No, that isn't how it was. 2 accusations left."
+  expect last_said(["fox loot", "a fox child wig noon", "a fox child wig tea"])
+    == "No, and your own notebook rules that out. 1 accusation left."
+  expect last_said(["a cat ch p no", "a bat ch p no", "a bat ch p t"])
+    == "The masks fall silent. In truth, Fox saw a child take the pearl at noon."
+}
+
+test "the player is told once that they've heard enough" {
+  app = after(["f a", "k a", "o a", "p a", "c a", "b a", "k w", "o w", "p w"])
+  expect app.dialogue.count(line => line.text.starts_with("You've heard enough")) == 1
+}

@@ -1,0 +1,75 @@
+// Puts questions and replies into words. None of it depends on who the eyewitness is.
+import ./command { Command }
+import ./rumor { Reply, Solution }
+import ./story { Detail, Rank }
+import ./wall { Face, Mask, Topic, Wall }
+
+table greeting(face: Face) -> Str {
+  :bat  => "Eek!"
+  :cat  => "Purr."
+  :echo => "Listen, listen."
+  :fox  => "Just between us:"
+  :goat => "Baa-d business."
+  :imp  => "Hee hee!"
+  :king => "Hear ye!"
+  :moon => "Hush now."
+  :owl  => "Hoo, hoo."
+  :pig  => "Snort!"
+  :ram  => "Mark my words."
+  :sun  => "Plain as day!"
+}
+
+fn phrase(detail: Detail, rank: Rank) -> Text {
+  word = detail.word(rank)
+  match detail {
+    :thief => "a {word}"
+    :loot => "the {word}"
+    :hour => if word == "tea" { "at teatime" } else { "at {word}" }
+  }
+}
+
+pub fn reply(wall: Wall, given: Reply) -> Text {
+  match given {
+    :heard(:thief, rank) => "It was {phrase(:thief, rank)}."
+    :heard(:loot, rank) => "They took {phrase(:loot, rank)}."
+    :heard(:hour, rank) => "It happened {phrase(:hour, rank)}."
+    :told_by(teller) => "I had it from {wall.name(teller)}."
+    :saw_it => "I saw it myself."
+  }
+}
+
+pub fn refusal(topic: Topic) -> Text {
+  match topic {
+    :detail(detail) => "The {detail.name}? My lips are sealed."
+    :teller => "I never name my sources."
+  }
+}
+
+// A greeting is left off a long speech, to keep it on one row.
+pub fn quote(mask: Mask, sentences: [Text]) -> Text {
+  said = sentences.join(" ")
+  if sentences.size > 2 { "\"{said}\"" } else { "\"{greeting(mask.face)} {said}\"" }
+}
+
+pub fn account(wall: Wall, solution: Solution) -> Text {
+  thief = phrase(:thief, solution.event.thief)
+  loot = phrase(:loot, solution.event.loot)
+  "{wall.name(solution.witness)} saw {thief} take {loot} {phrase(:hour, solution.event.hour)}."
+}
+
+table question(topic: Topic) -> Str {
+  :detail(:thief) => "who was the thief?"
+  :detail(:loot)  => "what was taken?"
+  :detail(:hour)  => "when did it happen?"
+  :teller         => "who told you?"
+}
+
+// Says in full what a typed line was taken to mean.
+pub fn spelled_out(wall: Wall, typed: Command) -> Text {
+  match typed {
+    :ask(place, [topic]) => "{wall.name(place)}, {question(topic)}"
+    :ask(place, topics) => "{wall.name(place)}, what did you hear? ({topics.size} questions)"
+    :accuse(solution) => account(wall, solution)
+    :quit => "Leave the shop."
+  }
+}
