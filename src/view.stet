@@ -3,13 +3,13 @@ import extra/term_ui as ui
 import extra/tui { Run, Style }
 import ./app { App, Line }
 import ./game { max_accusations }
-
-const faint = Style { dim: true }
-const strong = Style { bold: true }
+import ./looks { faint, strong }
+import ./wall_view
 
 // This runs again after every key, so it changes the state only inside a handler.
 pub fn show(edit app: App) {
   title_bar(app)
+  board(app)
   dialogue(app)
   if app.game.is_over() { what_next(edit app) } else { prompt(edit app) }
   if app.wants_to_quit { ui.quit() }
@@ -22,6 +22,13 @@ fn title_bar(app: App) {
     ui.label("{app.level.name} case {app.number}")
     ui.spacer()
     ui.label("asked {app.game.questions_asked}   tries {tries} ")
+  })
+}
+
+fn board(app: App) {
+  wall = app.game.case.wall
+  ui.canvas(height: :fixed(wall_view.height(wall)), (edit frame) => {
+    wall_view.draw(edit frame, wall, app.game.notebook, app.speaking())
   })
 }
 
