@@ -23,7 +23,7 @@ pub data App {
 
 pub fn App.new(level: Level, number: Int) -> App {
   var app = App { level, number, game: Game.new(deal(level, number)) }
-  app.narrate("The shop has been robbed. One of the suspects (*) saw it, and the rest only heard.")
+  app.narrate("The shop has been robbed. One of the suspects (*) saw it, and started the tale.")
   app
 }
 

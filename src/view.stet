@@ -3,13 +3,16 @@ import extra/term_ui as ui
 import extra/tui { Run, Style }
 import ./app { App, Line }
 import ./game { max_accusations }
-import ./looks { faint, strong }
+import ./looks { faint, quirk_style, strong, symbol }
+import ./notebook_view
+import ./story { Quirk }
 import ./wall_view
 
 // This runs again after every key, so it changes the state only inside a handler.
 pub fn show(edit app: App) {
   title_bar(app)
   board(app)
+  legend()
   dialogue(app)
   if app.game.is_over() { what_next(edit app) } else { prompt(edit app) }
   if app.wants_to_quit { ui.quit() }
@@ -27,9 +30,28 @@ fn title_bar(app: App) {
 
 fn board(app: App) {
   wall = app.game.case.wall
-  ui.canvas(height: :fixed(wall_view.height(wall)), (edit frame) => {
-    wall_view.draw(edit frame, wall, app.game.notebook, app.speaking())
+  clues = app.game.notebook
+  height = max(wall_view.height(wall), notebook_view.min_height(wall))
+  ui.row(height: :fixed(height), gap: 1, () => {
+    ui.canvas(width: :fixed(wall_view.columns), (edit frame) => {
+      wall_view.draw(edit frame, wall, clues, app.speaking())
+    })
+
+    ui.canvas(width: :fixed(notebook_view.columns), (edit frame) => {
+      notebook_view.draw(edit frame, wall, clues)
+    })
   })
+}
+
+fn legend() {
+  var runs: List<Run> = [Run { text: "── ", style: faint }]
+  for quirk in Quirk.all {
+    runs.push(Run { text: symbol(quirk), style: quirk_style(quirk) })
+    runs.push(Run { text: " {quirk.name}  ", style: faint })
+  }
+
+  runs.push(Run { text: "* suspect  ? will say  · won't say ──", style: faint })
+  ui.styled_text(runs, wraps: false)
 }
 
 // Shows as many of the latest lines as fit, just above the prompt.

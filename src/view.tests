@@ -27,6 +27,10 @@ test "a line is spelled out as it's typed, and asked at Enter" {
   expect screen_after("k w\r").contains("asked 1")
 }
 
+test "a reply goes into the notebook" {
+  expect screen_after("k t\rk w\r").contains("└King       +3 baker")
+}
+
 test "Esc clears the line, and Up brings the last one back" {
   expect not screen_after("k w\x1b").contains("King, who told you?")
   expect screen_after("king whoo\r\x1b[A\x7f\r").contains("I had it from Fox.")
