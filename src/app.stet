@@ -44,10 +44,8 @@ pub fn App.preview(self) -> Text {
 }
 
 pub fn App.enter_line(edit self) {
-  require not @game.is_over()
-
   line = replace(edit @typed, "")
-  if line.is_blank() { return }
+  if line.is_blank() or @game.is_over() { return }
   @history.push(line)
   typed = command.parse(@game.case.wall, line) catch unclear { return @narrate(unclear.message) }
   match typed {
@@ -89,6 +87,8 @@ fn App.ask(edit self, place: Place, topics: [Topic]) {
 }
 
 fn App.accuse(edit self, guess: Solution) {
+  proved require not @game.is_over()
+
   wall = copy @game.case.wall
   verdict = @game.accuse(guess)
   left = "{(max_accusations - @game.accusations.size).with_noun("accusation", "accusations")} left."

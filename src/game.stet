@@ -2,7 +2,7 @@
 import ./case { Case }
 import ./deduce { fits, rules_out, settles }
 import ./rumor { Clue, Rumor, Solution }
-import ./wall { Question }
+import ./wall { Question, topics }
 
 pub const max_accusations = 3
 
@@ -32,6 +32,19 @@ pub fn Game.new(take case: Case) -> Game {
 pub fn Game.is_solved(self) -> Bool { @accusations.has(@case.rumor.solution) }
 
 pub fn Game.is_over(self) -> Bool { @is_solved() or @accusations.size >= max_accusations }
+
+// The clues that the player may see: the notebook, and once the case is over, every mask's story.
+pub fn Game.clues_on_show(self) -> List<Clue> {
+  claim @is_over() or result == @notebook
+
+  if not @is_over() { return @notebook }
+  var clues = List<Clue>()
+  for place in 0..@case.wall.masks.size {
+    for topic in topics { clues.push(@case.rumor.answer(Question { place, topic })) }
+  }
+
+  clues
+}
 
 pub fn Game.noted(self, question: Question) -> Clue? {
   @notebook.first_where(clue => clue.question() == question)
@@ -86,7 +99,8 @@ pub type Verdict =
   | tried_before
 
 pub fn Game.accuse(edit self, guess: Solution) -> Verdict {
-  require not @is_over(), guess.witness < @case.wall.masks.size
+  require guess.witness < @case.wall.masks.size
+  proved require not @is_over()
 
   claim (result is :right) == (guess == @case.rumor.solution)
   claim @is_solved() == (result is :right)

@@ -83,11 +83,19 @@ fn shortened(branch: Str) -> Text {
 
 fn draw_entry(edit frame: Frame, row: Int, wall: Wall, clues: [Clue], entry: Entry) {
   mask = wall.masks[entry.place]
-  can_ask_who = entry.branch.is_empty() and mask.answers(:teller)
+  remark = if clues.has(Clue { place: entry.place, reply: :saw_it }) {
+    Run { text: " saw it", style: strong }
+  } else {
+    Run {
+      text: if entry.branch.is_empty() and mask.answers(:teller) { " who?" } else { "" },
+      style: faint,
+    }
+  }
+
   frame.put_row(0, row, [
     Run { text: shortened(entry.branch), style: faint },
     Run { text: name_tag(mask), style: name_style(mask) },
-    Run { text: if can_ask_who { " who?" } else { "" }, style: faint },
+    remark,
   ])
 
   for at, detail in Detail.all {

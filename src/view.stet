@@ -30,7 +30,7 @@ fn title_bar(app: App) {
 
 fn board(app: App) {
   wall = app.game.case.wall
-  clues = app.game.notebook
+  clues = app.game.clues_on_show()
   height = max(wall_view.height(wall), notebook_view.min_height(wall))
   ui.row(height: :fixed(height), gap: 1, () => {
     ui.canvas(width: :fixed(wall_view.columns), (edit frame) => {

@@ -1,5 +1,9 @@
+import random
+import ./case { Case }
 import ./game { Game }
-import ./samples { sample_case }
+import ./rumor { Solution, spread }
+import ./samples { cat, fox, king, sample_case, sample_wall }
+import ./story { Story }
 
 fn sample_app() -> App {
   App { level: :easy, number: 1, game: Game.new(sample_case()) }
@@ -39,4 +43,31 @@ test "Esc clears the line, and Up brings the last one back" {
 test "after a case, Enter deals the next" {
   expect screen_after("a f ch p no\r").contains("Solved!")
   expect screen_after("a f ch p no\r\r").contains("easy case 2")
+}
+
+test "the whole rumor is shown once the case is over, won or lost" {
+  screen = screen_after(each("a f ch p no\r", "a c ch p no\ra b ch p no\ra b ch p t\r"))
+  expect screen.contains("WITNESS")
+  expect screen.contains("Fox* saw it ⇄2 child  4 pearl  2 noon")
+  expect screen.contains("  └Bat*      2 child ⇄1 bead   4 dusk")
+}
+
+test "two rumors look the same until a question tells them apart" {
+  // This one starts with Cat, and still reaches King from Fox, with a baker as the thief.
+  var rng = random.new(1), rival: Case? = none
+  while rival is none {
+    rumor = spread(
+      sample_wall(),
+      Solution { witness: cat, event: Story { thief: 4, loot: 1, hour: 5 } },
+      edit rng,
+    )
+    if rumor.accounts[king].teller == fox and rumor.accounts[king].story.thief == 3 {
+      rival = Case.if_fair(sample_wall(), rumor)
+    }
+  }
+
+  other = App { ..sample_app(), game: Game.new(rival else panic("the loop found one")) }
+  keys = "k w\rk t\rf w\ra b ch p no\ra f ch p no"
+  expect screen_after(keys) == screen_after(keys, other)
+  expect screen_after("k l\r") != screen_after("k l\r", other)
 }

@@ -16,8 +16,11 @@ pub fn height(wall: Wall) -> Size {
 pub fn draw(edit frame: Frame, wall: Wall, clues: [Clue], speaking: Place?) {
   for place, mask in wall.masks { draw_mask(edit frame, wall, mask, speaking == some(place)) }
   for clue in clues {
-    if clue.reply is :told_by(teller) {
-      draw_arrow(edit frame, wall, wall.masks[teller], wall.masks[clue.place], strong)
+    mask = wall.masks[clue.place]
+    match clue.reply {
+      :told_by(teller) => draw_arrow(edit frame, wall, wall.masks[teller], mask, strong)
+      :saw_it => draw_witness_sign(edit frame, wall, mask)
+      :heard(_, _) => {}
     }
   }
 }
@@ -43,6 +46,15 @@ fn draw_mask(edit frame: Frame, wall: Wall, mask: Mask, is_speaking: Bool) {
 
   habit = mask.habit
   frame.put(left, top + 4, "{symbol(habit.quirk)} {habit.detail.name}", quirk_style(habit.quirk))
+}
+
+// The sign covers the habit, which the eyewitness didn't use.
+fn draw_witness_sign(edit frame: Frame, wall: Wall, mask: Mask) {
+  (middle, top) = position(wall, mask)
+  frame.put(middle - art_columns / 2, top + 4, "WITNESS", Style {
+    ..name_style(mask),
+    reverse: true,
+  })
 }
 
 // An arrow points the way that the story went.
