@@ -8,6 +8,8 @@ pub const max_accusations = 3
 
 pub type Game {
   pub readonly case: Case,
+  // How many questions a careful player should need.
+  pub readonly par: Size,
   // The replies so far, in the order that they were given.
   pub readonly notebook: List<Clue> = [],
   pub readonly questions_asked: Size = 0,
@@ -26,12 +28,28 @@ pub type Game {
 pub fn Game.new(take case: Case) -> Game {
   claim result.notebook.is_empty() and result.accusations.is_empty()
 
-  Game { case }
+  // This is halfway from what hindsight needs to asking everything, so it can always be met.
+  par = (case.missing_clues([]).size + case.wall.available_questions().size) / 2
+  Game { case, par }
 }
 
 pub fn Game.is_solved(self) -> Bool { @accusations.has(@case.rumor.solution) }
 
 pub fn Game.is_over(self) -> Bool { @is_solved() or @accusations.size >= max_accusations }
+
+pub table Award | title: Str {
+  solved        | "solved"
+  within_par    | "within par"
+  first_try     | "first try"
+}
+
+pub fn Game.has_earned(self, award: Award) -> Bool {
+  @is_solved() and match award {
+    :solved => true
+    :within_par => @questions_asked <= @par
+    :first_try => @accusations.size == 1
+  }
+}
 
 // The clues that the player may see: the notebook, and once the case is over, every mask's story.
 pub fn Game.clues_on_show(self) -> List<Clue> {

@@ -56,3 +56,23 @@ test "the last accusation can still win" {
   expect game.accuse(truth) is :right
   expect game.is_over() and game.is_solved()
 }
+
+test "par can be met" (level: Level, number: Int) {
+  var game = Game.new(deal(level, number))
+  for clue in game.case.missing_clues([]) { _ = game.ask(clue.question()) }
+  expect game.has_heard_enough and game.par < game.case.wall.available_questions().size
+  _ = game.accuse(game.case.rumor.solution)
+  expect Award.all.all(award => game.has_earned(award))
+}
+
+test "par is the most questions that earn its award" {
+  var game = Game.new(sample_case())
+  extra = each(0, 1)
+  for question in sample_case().wall.available_questions() {
+    if game.questions_asked < game.par + extra { _ = game.ask(question) }
+  }
+
+  expect not game.has_earned(:within_par)
+  _ = game.accuse(truth)
+  expect game.has_earned(:within_par) == (extra == 0)
+}

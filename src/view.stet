@@ -2,7 +2,7 @@
 import extra/term_ui as ui
 import extra/tui { Run, Style }
 import ./app { App, Line }
-import ./game { max_accusations }
+import ./game { Award, max_accusations }
 import ./looks { faint, quirk_style, strong, symbol }
 import ./notebook_view
 import ./story { Quirk }
@@ -21,10 +21,14 @@ pub fn show(edit app: App) {
 fn title_bar(app: App) {
   tries = max_accusations - app.game.accusations.size
   ui.row(style: Style { reverse: true }, () => {
-    ui.label(" THE GOSSIPING MASKS  ", style: strong)
+    ui.label(" GOSSIPING MASKS  ", style: strong)
     ui.label("{app.level.name} case {app.number}")
     ui.spacer()
-    ui.label("asked {app.game.questions_asked}   tries {tries} ")
+    if app.game.has_heard_enough and not app.game.is_over() {
+      ui.label(" heard enough ", style: Style { color: :green, bold: true })
+    }
+
+    ui.label(" asked {app.game.questions_asked}, par {app.game.par}  tries {tries} ")
   })
 }
 
@@ -107,6 +111,12 @@ fn vocabulary(before: Str, words: Str, after: Str) {
 }
 
 fn what_next(edit app: App) {
+  ui.styled_text(Award.all.map(award => if app.game.has_earned(award) {
+    Run { text: "★ {award.title}   ", style: Style { color: :yellow, bold: true } }
+  } else {
+    Run { text: "☆ {award.title}   ", style: faint }
+  }))
+
   if ui.is_pressed(:enter, help: "another case") { app.deal_next(app.level) }
   if ui.is_pressed(:char('q'), help: "quit") { ui.quit() }
   ui.key_help()

@@ -71,3 +71,14 @@ test "two rumors look the same until a question tells them apart" {
   expect screen_after(keys) == screen_after(keys, other)
   expect screen_after("k l\r") != screen_after("k l\r", other)
 }
+
+test "the title says when the player has heard enough" {
+  expect not screen_after("f a\r").contains("heard enough")
+  everything = "f a\rk a\ro a\rp a\rc a\rb a\rk w\ro w\rp w\r"
+  expect screen_after(everything).lines()[0].contains("heard enough")
+}
+
+test "a finished case shows its stars" {
+  expect screen_after("a c ch p no\ra f ch p no\r")
+    .contains("★ solved   ★ within par   ☆ first try")
+}
