@@ -2,7 +2,7 @@
 import ./command
 import ./deal { Level, deal }
 import ./game { Game, max_accusations }
-import ./rumor { Solution }
+import ./rumor { Clue, Solution }
 import ./speech
 import ./wall { Place, Question, Topic }
 
@@ -14,6 +14,8 @@ pub data App {
   level: Level,
   number: Int,
   game: Game,
+  // The player's own guesses, which may be wrong. No two are about the same question.
+  pencil: List<Clue> = [],
   dialogue: List<Line> = [],
   typed: Text = "",
   // The lines that were entered before, for the Up key.
@@ -57,6 +59,7 @@ pub fn App.enter_line(edit self) {
       @echo(typed)
       @accuse(guess)
     }
+    :note(clue) => @note(clue)
     :quit => @wants_to_quit = true
   }
 }
@@ -84,6 +87,21 @@ fn App.ask(edit self, place: Place, topics: [Topic]) {
   if @game.has_heard_enough and not had_heard_enough {
     @narrate("You've heard enough. Only one eyewitness and one story fit your notebook.")
   }
+}
+
+// Writing the same note again rubs it out.
+fn App.note(edit self, clue: Clue) {
+  if @game.noted(clue.question()) is not none { return @narrate("That's already written in ink.") }
+  was_there = @pencil.has(clue)
+  @pencil.retain(mark => mark.question() != clue.question())
+  if not was_there { @pencil.push(clue) }
+  @narrate(if was_there { "Rubbed out." } else { "Penciled in. Note it again to rub it out." })
+}
+
+// The pencil marks that no reply has overwritten.
+pub fn App.pencil_on_show(self) -> List<Clue> {
+  if @game.is_over() { return [] }
+  @pencil.filter(mark => @game.noted(mark.question()) is none)
 }
 
 fn App.accuse(edit self, guess: Solution) {

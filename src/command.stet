@@ -1,10 +1,10 @@
 // Reads the line that the player has typed. A word can be cut short, and small words such as "the"
 // are skipped, so "f l" and "What did Fox hear about the loot?" are the same question.
-import ./rumor { Solution }
+import ./rumor { Clue, Reply, Solution }
 import ./story { Detail, Rank, Story }
 import ./wall { Place, Topic, Wall }
 
-pub type Command = ask(Place, List<Topic>) | accuse(Solution) | quit
+pub type Command = ask(Place, List<Topic>) | accuse(Solution) | note(Clue) | quit
 
 // Why a line isn't a command, or isn't one yet.
 pub data Unclear { message: Text }
@@ -12,6 +12,7 @@ pub data Unclear { message: Text }
 // A verb that the player might regret has to be typed in full.
 table Verb | min_letters: Int {
   accuse   | 1
+  note     | 1
   quit     | 4
 }
 
@@ -44,6 +45,7 @@ pub fn parse(wall: Wall, line: Str) -> Command {
   rest = words[1..]
   match verb {
     :accuse => parse_accusation(wall, rest)
+    :note => parse_note(wall, rest)
     :quit => alone(verb, rest, :quit)
   }
 }
@@ -84,6 +86,22 @@ fn parse_accusation(wall: Wall, words: [Str]) -> Command {
   }
 
   :accuse(Solution { witness, event })
+}
+
+fn parse_note(wall: Wall, words: [Str]) -> Command {
+  usage = "Name a mask, then a word that you think it would say, or the mask that told it."
+  (place, rest) = leading_mask(wall, words, usage)
+  reply: Reply = match look_up_all(rest, value_words() + mask_words(wall)) {
+    [:value(detail, rank)] => :heard(detail, rank)
+    [:mask(teller)] => :told_by(teller)
+    else => fail Unclear { message: usage }
+  }
+
+  if reply is :told_by(teller) and not wall.masks[teller].is_beside(wall.masks[place]) {
+    fail Unclear { message: "{wall.name(teller)} doesn't hang beside {wall.name(place)}." }
+  }
+
+  :note(Clue { place, reply })
 }
 
 fn leading_mask(wall: Wall, words: [Str], if_missing: Str) -> (Place, [Str]) {

@@ -1,4 +1,4 @@
-import ./samples { fox, king, sample_wall, truth }
+import ./samples { cat, fox, king, sample_wall, truth }
 
 fn parsed(line: Str) -> Command { parse(sample_wall(), line) }
 
@@ -63,3 +63,11 @@ test "quit has to be typed in full, and alone" {
 }
 
 test "no line makes it panic" (line: Text) { _ = complaint(line) }
+
+test "a note names a detail, or a neighbor as the teller" {
+  expect parsed(each("note fox giant", "n f gi"))
+    == :note(Clue { place: fox, reply: :heard(:thief, 5) })
+  expect parsed("note cat king") == :note(Clue { place: cat, reply: :told_by(king) })
+  expect complaint("note cat fox") == "Fox doesn't hang beside Cat."
+  expect complaint(each("note", "note cat", "note cat wig tea")).starts_with("Name a mask, then")
+}

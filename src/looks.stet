@@ -7,6 +7,8 @@ pub const plain = Style {}
 pub const faint = Style { dim: true }
 pub const strong = Style { bold: true }
 
+pub const penciled = Style { color: :green, italic: true }
+
 pub const art_columns = 7
 
 pub table art(face: Face) -> [Str; 3] {

@@ -1,7 +1,7 @@
 // Draws the notebook: a row for each mask, under the mask that told it, and the scales below. It's
 // given clues and never the rumor, so it can't give anything away.
 import extra/tui { Frame, Run, Style }
-import ./looks { faint, name_style, name_tag, plain, quirk_style, strong, symbol }
+import ./looks { faint, name_style, name_tag, penciled, plain, quirk_style, strong, symbol }
 import ./rumor { Clue }
 import ./story { Detail, Rank }
 import ./wall { Place, Wall }
@@ -20,13 +20,16 @@ pub fn min_height(wall: Wall) -> Size { 1 + wall.masks.size + scale_rows }
 // `branch` is the lines that join a mask to its teller.
 data Entry { place: Place, branch: Text }
 
-pub fn draw(edit frame: Frame, wall: Wall, clues: [Clue]) {
+pub fn draw(edit frame: Frame, wall: Wall, clues: [Clue], pencil: [Clue]) {
   frame.put(0, 0, "NOTEBOOK", strong)
   for at, detail in Detail.all {
     frame.put(name_columns + at * cell_columns + 1, 0, detail.name, strong)
   }
 
-  for at, entry in arrange(wall, clues) { draw_entry(edit frame, 1 + at, wall, clues, entry) }
+  for at, entry in arrange(wall, clues) {
+    draw_entry(edit frame, 1 + at, wall, clues, pencil, entry)
+  }
+
   draw_scales(edit frame, frame.rows - scale_rows)
 }
 
@@ -81,7 +84,14 @@ fn shortened(branch: Str) -> Text {
   "…" + chars.last_items(branch_columns - 1).map(char => "{char}").join("")
 }
 
-fn draw_entry(edit frame: Frame, row: Int, wall: Wall, clues: [Clue], entry: Entry) {
+fn draw_entry(
+  edit frame: Frame,
+  row: Int,
+  wall: Wall,
+  clues: [Clue],
+  pencil: [Clue],
+  entry: Entry,
+) {
   mask = wall.masks[entry.place]
   remark = if clues.has(Clue { place: entry.place, reply: :saw_it }) {
     Run { text: " saw it", style: strong }
@@ -106,6 +116,9 @@ fn draw_entry(edit frame: Frame, row: Int, wall: Wall, clues: [Clue], entry: Ent
 
     if rank_of(clues, entry.place, detail) is some(rank) {
       frame.put(column + 1, row, "{rank} {detail.word(rank)}", plain)
+    } else if rank_of(pencil, entry.place, detail) is some(rank) {
+      // The tilde marks a guess on a terminal that has no colors.
+      frame.put(column + 1, row, "{rank}~{detail.word(rank)}", penciled)
     } else {
       frame.put(column + 1, row, if mask.answers(:detail(detail)) { "?" } else { "·" }, faint)
     }

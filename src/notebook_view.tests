@@ -10,7 +10,7 @@ test "replies are arranged by who told whom" {
     Clue { place: king, reply: :heard(:thief, 3) },
   ]
 
-  draw(edit frame, sample_wall(), clues)
+  draw(edit frame, sample_wall(), clues, [])
   expect frame.text().lines().map(line => line.trim_end()) == [
     "NOTEBOOK     thief    loot     hour",
     "Fox*        ⇄·        ?        ?",

@@ -70,6 +70,7 @@ pub fn spelled_out(wall: Wall, typed: Command) -> Text {
     :ask(place, [topic]) => "{wall.name(place)}, {question(topic)}"
     :ask(place, topics) => "{wall.name(place)}, what did you hear? ({topics.size} questions)"
     :accuse(solution) => account(wall, solution)
+    :note(clue) => "Pencil in for {wall.name(clue.place)}: {reply(wall, clue.reply)}"
     :quit => "Leave the shop."
   }
 }

@@ -35,14 +35,15 @@ fn title_bar(app: App) {
 fn board(app: App) {
   wall = app.game.case.wall
   clues = app.game.clues_on_show()
+  pencil = app.pencil_on_show()
   height = max(wall_view.height(wall), notebook_view.min_height(wall))
   ui.row(height: :fixed(height), gap: 1, () => {
     ui.canvas(width: :fixed(wall_view.columns), (edit frame) => {
-      wall_view.draw(edit frame, wall, clues, app.speaking())
+      wall_view.draw(edit frame, wall, clues, pencil, app.speaking())
     })
 
     ui.canvas(width: :fixed(notebook_view.columns), (edit frame) => {
-      notebook_view.draw(edit frame, wall, clues)
+      notebook_view.draw(edit frame, wall, clues, pencil)
     })
   })
 }
@@ -96,7 +97,7 @@ fn prompt(edit app: App) {
     "thief  loot  hour  all  who",
     "as in \"{example} who\", or just \"{example[..1]} w\"",
   )
-  vocabulary("Or:", "accuse MASK THIEF LOOT HOUR  quit", "")
+  vocabulary("Or:", "accuse MASK THIEF LOOT HOUR  note MASK WORD  quit", "")
 }
 
 fn vocabulary(before: Str, words: Str, after: Str) {

@@ -82,3 +82,16 @@ test "a finished case shows its stars" {
   expect screen_after("a c ch p no\ra f ch p no\r")
     .contains("★ solved   ★ within par   ☆ first try")
 }
+
+test "a pencil mark can be written, changed and rubbed out" {
+  expect screen_after("note fox giant\r").contains("Fox*        ⇄5~giant")
+  expect screen_after("note fox giant\rnote fox child\r").contains("Fox*        ⇄2~child")
+  expect screen_after("note fox giant\rnote fox giant\r").contains("Fox*        ⇄·")
+  expect screen_after("note cat pig\r").contains("( o o )  ⇢   (=o.o=)")
+}
+
+test "a reply overwrites a pencil mark, and never the other way round" {
+  screen = screen_after(each("note king mouse\rk t\r", "k t\rnote king mouse\r"))
+  expect screen.contains("+3 baker") and not screen.contains("~mouse")
+  expect not screen_after("note king owl\rk w\r").contains("⇠")
+}

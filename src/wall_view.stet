@@ -1,6 +1,8 @@
 // Draws the wall. It's given clues and never the rumor, so it can't give anything away.
 import extra/tui { Frame, Style }
-import ./looks { art, art_columns, face_style, name_style, name_tag, quirk_style, strong, symbol }
+import ./looks {
+  art, art_columns, face_style, name_style, name_tag, penciled, quirk_style, strong, symbol,
+}
 import ./rumor { Clue }
 import ./wall { Mask, Place, Wall }
 
@@ -13,12 +15,18 @@ pub fn height(wall: Wall) -> Size {
   (wall.masks.map(mask => Int(mask.row)).max() else 0) * row_step + 5
 }
 
-pub fn draw(edit frame: Frame, wall: Wall, clues: [Clue], speaking: Place?) {
+pub fn draw(edit frame: Frame, wall: Wall, clues: [Clue], pencil: [Clue], speaking: Place?) {
   for place, mask in wall.masks { draw_mask(edit frame, wall, mask, speaking == some(place)) }
+  for mark in pencil {
+    if mark.reply is :told_by(teller) {
+      draw_arrow(edit frame, wall, wall.masks[teller], wall.masks[mark.place], true)
+    }
+  }
+
   for clue in clues {
     mask = wall.masks[clue.place]
     match clue.reply {
-      :told_by(teller) => draw_arrow(edit frame, wall, wall.masks[teller], mask, strong)
+      :told_by(teller) => draw_arrow(edit frame, wall, wall.masks[teller], mask, false)
       :saw_it => draw_witness_sign(edit frame, wall, mask)
       :heard(_, _) => {}
     }
@@ -58,22 +66,21 @@ fn draw_witness_sign(edit frame: Frame, wall: Wall, mask: Mask) {
 }
 
 // An arrow points the way that the story went.
-fn draw_arrow(edit frame: Frame, wall: Wall, teller: Mask, listener: Mask, style: Style) {
+table arrow(rows_down: Int, columns_right: Int, is_guess: Bool) -> Str {
+  0 | 1 | false => "→"
+  0 | 1 | true  => "⇢"
+  0 | _ | false => "←"
+  0 | _ | true  => "⇠"
+  1 | _ | false => "↓"
+  1 | _ | true  => "⇣"
+  _ | _ | false => "↑"
+  _ | _ | true  => "⇡"
+}
+
+fn draw_arrow(edit frame: Frame, wall: Wall, teller: Mask, listener: Mask, is_guess: Bool) {
   (from_column, from_row) = position(wall, teller)
   (to_column, to_row) = position(wall, listener)
-  if from_row == to_row {
-    frame.put(
-      (from_column + to_column) / 2,
-      from_row + 1,
-      if from_column < to_column { "→" } else { "←" },
-      style,
-    )
-  } else {
-    frame.put(
-      from_column,
-      max(from_row, to_row) - 1,
-      if from_row < to_row { "↓" } else { "↑" },
-      style,
-    )
-  }
+  row = if from_row == to_row { from_row + 1 } else { max(from_row, to_row) - 1 }
+  glyph = arrow((to_row - from_row).sign(), (to_column - from_column).sign(), is_guess)
+  frame.put((from_column + to_column) / 2, row, glyph, if is_guess { penciled } else { strong })
 }

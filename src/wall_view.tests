@@ -8,7 +8,7 @@ test "every face is the same size" {
 test "the wall shows names, habits, who is speaking and who told whom" {
   var frame = Frame.new((columns, height(sample_wall())))
   clues = [Clue { place: king, reply: :told_by(fox) }, Clue { place: pig, reply: :told_by(fox) }]
-  draw(edit frame, sample_wall(), clues, cat)
+  draw(edit frame, sample_wall(), clues, [], cat)
   expect frame.text().lines().map(line => line.trim_end()) == [
     `   |\___/|      \^V^V^/      ^-----^`,
     `   \ - - /  →   | o o |      (O) (O)`,
@@ -27,6 +27,6 @@ test "the wall shows names, habits, who is speaking and who told whom" {
 test "arrows point left and up too" {
   var frame = Frame.new((columns, height(sample_wall())))
   clues = [Clue { place: pig, reply: :told_by(cat) }, Clue { place: king, reply: :told_by(cat) }]
-  draw(edit frame, sample_wall(), clues, none)
+  draw(edit frame, sample_wall(), clues, [], none)
   expect frame.text().contains("( o o )  ←   (=o.o=)") and frame.text().lines()[5].trim() == "↑"
 }
