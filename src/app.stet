@@ -60,6 +60,7 @@ pub fn App.enter_line(edit self) {
       @accuse(guess)
     }
     :note(clue) => @note(clue)
+    :hint => @hint()
     :quit => @wants_to_quit = true
   }
 }
@@ -93,9 +94,19 @@ fn App.ask(edit self, place: Place, topics: [Topic]) {
 fn App.note(edit self, clue: Clue) {
   if @game.noted(clue.question()) is not none { return @narrate("That's already written in ink.") }
   was_there = @pencil.has(clue)
-  @pencil.retain(mark => mark.question() != clue.question())
-  if not was_there { @pencil.push(clue) }
+  if was_there { @pencil.retain(mark => mark != clue) } else { @pencil_in(clue) }
   @narrate(if was_there { "Rubbed out." } else { "Penciled in. Note it again to rub it out." })
+}
+
+fn App.pencil_in(edit self, clue: Clue) {
+  @pencil.retain(mark => mark.question() != clue.question())
+  @pencil.push(clue)
+}
+
+fn App.hint(edit self) {
+  hint = @game.hint()
+  if hint is :cleared(clue) { @pencil_in(clue) }
+  @narrate(speech.advice(@game.case.wall, hint))
 }
 
 // The pencil marks that no reply has overwritten.

@@ -1,4 +1,4 @@
-import ./samples { king, sample_case }
+import ./samples { cat, king, pig, sample_case }
 
 fn after(lines: [Str]) -> App {
   var app = App { level: :easy, number: 1, game: Game.new(sample_case()) }
@@ -44,4 +44,13 @@ test "accusations are answered" {
 test "the player is told once that they've heard enough" {
   app = after(["f a", "k a", "o a", "p a", "c a", "b a", "k w", "o w", "p w"])
   expect app.dialogue.count(line => line.text.starts_with("You've heard enough")) == 1
+}
+
+test "a hint suggests a question, or pencils in a suspect's teller" {
+  expect last_said(["hint"]).starts_with("Try asking: Fox, ")
+  asked: List<Str> = ["f a", "k a", "o a", "p a", "c a", "b a", "k w", "o w", "p w"]
+  expect last_said(asked + ["hint"]) == `Cat didn't see it. It lets slip: "I had it from Pig."`
+  expect after(asked + ["hint"]).pencil == [Clue { place: cat, reply: :told_by(pig) }]
+  expect last_said(asked + ["hint", "hint", "hint"]).starts_with("That leaves Fox.")
+  expect not after(["hin", "hi fox"]).game.has_had_hint
 }

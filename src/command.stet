@@ -4,7 +4,7 @@ import ./rumor { Clue, Reply, Solution }
 import ./story { Detail, Rank, Story }
 import ./wall { Place, Topic, Wall }
 
-pub type Command = ask(Place, List<Topic>) | accuse(Solution) | note(Clue) | quit
+pub type Command = ask(Place, List<Topic>) | accuse(Solution) | note(Clue) | hint | quit
 
 // Why a line isn't a command, or isn't one yet.
 pub data Unclear { message: Text }
@@ -13,6 +13,7 @@ pub data Unclear { message: Text }
 table Verb | min_letters: Int {
   accuse   | 1
   note     | 1
+  hint     | 4
   quit     | 4
 }
 
@@ -46,6 +47,7 @@ pub fn parse(wall: Wall, line: Str) -> Command {
   match verb {
     :accuse => parse_accusation(wall, rest)
     :note => parse_note(wall, rest)
+    :hint => alone(verb, rest, :hint)
     :quit => alone(verb, rest, :quit)
   }
 }

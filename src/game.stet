@@ -2,7 +2,7 @@
 import ./case { Case }
 import ./deduce { fits, rules_out, settles }
 import ./rumor { Clue, Rumor, Solution }
-import ./wall { Question, topics }
+import ./wall { Place, Question, topics }
 
 pub const max_accusations = 3
 
@@ -15,6 +15,9 @@ pub type Game {
   pub readonly questions_asked: Size = 0,
   pub readonly has_heard_enough: Bool = false,
   pub readonly accusations: List<Solution> = [],
+  pub readonly has_had_hint: Bool = false,
+  // The suspects that hints have shown not to be the eyewitness.
+  cleared: List<Place> = [],
 }
   claim every clue in @notebook {
     @case.rumor.gives(clue) and @case.wall.is_available(clue.question())
@@ -40,14 +43,14 @@ pub fn Game.is_over(self) -> Bool { @is_solved() or @accusations.size >= max_acc
 pub table Award | title: Str {
   solved        | "solved"
   within_par    | "within par"
-  first_try     | "first try"
+  clean         | "first try, with no hints"
 }
 
 pub fn Game.has_earned(self, award: Award) -> Bool {
   @is_solved() and match award {
     :solved => true
     :within_par => @questions_asked <= @par
-    :first_try => @accusations.size == 1
+    :clean => @accusations.size == 1 and not @has_had_hint
   }
 }
 
@@ -137,4 +140,32 @@ pub fn Game.accuse(edit self, guess: Solution) -> Verdict {
   @accusations.push(guess)
   if guess == @case.rumor.solution { return :right }
   if rules_out(@case.wall, @notebook, guess) { :contradicted } else { :wrong }
+}
+
+pub type Hint =
+  | try_asking(Question)
+  | cleared(Clue)     // A suspect, and the mask that told it.
+  | work_back(Place)  // The eyewitness.
+
+// Leads the player to enough clues, then to the eyewitness, and leaves the event to them.
+pub fn Game.hint(edit self) -> Hint {
+  claim identical(self, Game { ..old self, has_had_hint: true, cleared: @cleared })
+  claim if result is :cleared(clue) {
+    @case.rumor.gives(clue) and clue.place != @case.rumor.solution.witness
+  }
+
+  claim if result is :work_back(place) { place == @case.rumor.solution.witness }
+
+  @has_had_hint = true
+  if @case.missing_clues(@notebook).first() is some(clue) { return :try_asking(clue.question()) }
+
+  witness = @case.rumor.solution.witness
+  for place, mask in @case.wall.masks {
+    if mask.is_suspect and place != witness and not @cleared.has(place) {
+      @cleared.push(place)
+      return :cleared(@case.rumor.answer(Question { place, topic: :teller }))
+    }
+  }
+
+  :work_back(witness)
 }

@@ -76,3 +76,25 @@ test "par is the most questions that earn its award" {
   _ = game.accuse(truth)
   expect game.has_earned(:within_par) == (extra == 0)
 }
+
+test "hints lead to enough clues within par, and then to the eyewitness" (
+  level: Level,
+  number: Int,
+) {
+  var game = Game.new(deal(level, number)), cleared = Set<Place>()
+  loop {
+    match game.hint() {
+      :try_asking(question) =>
+        expect not game.has_heard_enough and game.ask(question) is :fresh(_, _)
+      :cleared(clue) => {
+        expect game.has_heard_enough and not cleared.has(clue.place)
+        cleared.add(clue.place)
+      }
+      :work_back(_) => break
+    }
+  }
+
+  expect cleared.size == level.suspects - 1
+  _ = game.accuse(game.case.rumor.solution)
+  expect game.has_earned(:within_par) and not game.has_earned(:clean)
+}

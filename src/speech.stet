@@ -1,5 +1,6 @@
 // Puts questions and replies into words. None of it depends on who the eyewitness is.
 import ./command { Command }
+import ./game { Hint }
 import ./rumor { Reply, Solution }
 import ./story { Detail, Rank }
 import ./wall { Face, Mask, Topic, Wall }
@@ -71,6 +72,17 @@ pub fn spelled_out(wall: Wall, typed: Command) -> Text {
     :ask(place, topics) => "{wall.name(place)}, what did you hear? ({topics.size} questions)"
     :accuse(solution) => account(wall, solution)
     :note(clue) => "Pencil in for {wall.name(clue.place)}: {reply(wall, clue.reply)}"
+    :hint => "Ask the mask maker for a hint. It costs a star."
     :quit => "Leave the shop."
+  }
+}
+
+pub fn advice(wall: Wall, hint: Hint) -> Text {
+  match hint {
+    :try_asking(next) => "Try asking: {spelled_out(wall, :ask(next.place, [next.topic]))}"
+    :cleared(clue) =>
+      "{wall.name(clue.place)} didn't see it. It lets slip: \"{reply(wall, clue.reply)}\""
+    :work_back(witness) =>
+      "That leaves {wall.name(witness)}. Trace each detail back to it, undoing the habits."
   }
 }

@@ -97,7 +97,7 @@ fn prompt(edit app: App) {
     "thief  loot  hour  all  who",
     "as in \"{example} who\", or just \"{example[..1]} w\"",
   )
-  vocabulary("Or:", "accuse MASK THIEF LOOT HOUR  note MASK WORD  quit", "")
+  vocabulary("Or:", "accuse MASK THIEF LOOT HOUR  note MASK WORD  hint  quit", "")
 }
 
 fn vocabulary(before: Str, words: Str, after: Str) {
