@@ -20,6 +20,7 @@ pub data App {
   typed: Text = "",
   // The lines that were entered before, for the Up key.
   history: List<Text> = [],
+  is_reading_rules: Bool = false,
   wants_to_quit: Bool = false,
 }
 
@@ -61,6 +62,7 @@ pub fn App.enter_line(edit self) {
     }
     :note(clue) => @note(clue)
     :hint => @hint()
+    :rules => @is_reading_rules = true
     :quit => @wants_to_quit = true
   }
 }

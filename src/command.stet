@@ -4,7 +4,7 @@ import ./rumor { Clue, Reply, Solution }
 import ./story { Detail, Rank, Story }
 import ./wall { Place, Topic, Wall }
 
-pub type Command = ask(Place, List<Topic>) | accuse(Solution) | note(Clue) | hint | quit
+pub type Command = ask(Place, List<Topic>) | accuse(Solution) | note(Clue) | hint | rules | quit
 
 // Why a line isn't a command, or isn't one yet.
 pub data Unclear { message: Text }
@@ -14,6 +14,8 @@ table Verb | min_letters: Int {
   accuse   | 1
   note     | 1
   hint     | 4
+  help     | 1
+  new      | 3
   quit     | 4
 }
 
@@ -48,6 +50,7 @@ pub fn parse(wall: Wall, line: Str) -> Command {
     :accuse => parse_accusation(wall, rest)
     :note => parse_note(wall, rest)
     :hint => alone(verb, rest, :hint)
+    :help | :new => alone(verb, rest, :rules)
     :quit => alone(verb, rest, :quit)
   }
 }

@@ -42,7 +42,7 @@ fn run_on_screen(edit app: App) -> ui.Ending {
 fn main() -> u8 {
   options = cli.read<Options>("masks") catch e { return cli.report(e) }
   number = if options.case is some(chosen) { Int(chosen) } else { 1 + Random.below(random_cases) }
-  var app = App.new(options.level, number)
+  var app = App { ..App.new(options.level, number), is_reading_rules: true }
   ending = run_on_screen(edit app) catch e {
     return io.report(1, "masks: can't use the terminal: {e}")
   }

@@ -13,7 +13,8 @@ with Env = FakeEnv.new(),
 test "quit quits, and the terminal is put back" {
   // If the keys were lost, the program would rightly keep running.
   run_as_written()
-  Stdin.after(1s, "quit\r")
+  Stdin.after(1s, "\r")
+  Stdin.after(2s, "quit\r")
   expect main() == 0 and Terminal.mode is :normal
   expect Stdout.out.contains("GOSSIPING")
 }

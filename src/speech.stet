@@ -73,6 +73,7 @@ pub fn spelled_out(wall: Wall, typed: Command) -> Text {
     :accuse(solution) => account(wall, solution)
     :note(clue) => "Pencil in for {wall.name(clue.place)}: {reply(wall, clue.reply)}"
     :hint => "Ask the mask maker for a hint. It costs a star."
+    :rules => "See the rules, or choose a new case."
     :quit => "Leave the shop."
   }
 }

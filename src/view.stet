@@ -2,14 +2,54 @@
 import extra/term_ui as ui
 import extra/tui { Run, Style }
 import ./app { App, Line }
+import ./deal { Level }
 import ./game { Award, max_accusations }
 import ./looks { faint, quirk_style, strong, symbol }
 import ./notebook_view
+import ./rules_view
 import ./story { Quirk }
 import ./wall_view
 
+const page_columns = 80
+const page_rows = 24
+
+const level_keys: [(Char, Level); 3] = [('1', :easy), ('2', :medium), ('3', :hard)]
+
 // This runs again after every key, so it changes the state only inside a handler.
 pub fn show(edit app: App) {
+  ui.with_size((columns, rows) => {
+    if columns < page_columns or rows < page_rows {
+      return ui.text(
+        "The masks need a terminal of {page_columns} by {page_rows}, and this is {columns} by {rows}. Make it larger, or press Ctrl-C to quit."
+      )
+    }
+
+    ui.column(height: :fill, padding: ((columns - page_columns) / 2, 0), () => {
+      if app.is_reading_rules { rules_page(edit app) } else { case_page(edit app) }
+    })
+  })
+}
+
+fn rules_page(edit app: App) {
+  rules_view.show()
+  if ui.is_pressed(:enter, help: "play {app.level.name} case {app.number}")
+      or ui.is_pressed(:escape) {
+    app.is_reading_rules = false
+  }
+
+  between_cases(edit app)
+}
+
+fn between_cases(edit app: App) {
+  for (key, level) in level_keys {
+    if ui.is_pressed(:char(key), help: "new {level.name}") { app.deal_next(level) }
+  }
+
+  if ui.is_pressed(:char('q'), help: "quit") { ui.quit() }
+  ui.key_help()
+}
+
+fn case_page(edit app: App) {
   title_bar(app)
   board(app)
   legend()
@@ -97,7 +137,7 @@ fn prompt(edit app: App) {
     "thief  loot  hour  all  who",
     "as in \"{example} who\", or just \"{example[..1]} w\"",
   )
-  vocabulary("Or:", "accuse MASK THIEF LOOT HOUR  note MASK WORD  hint  quit", "")
+  vocabulary("Or:", "accuse MASK THIEF LOOT HOUR  note MASK WORD  hint  help  new  quit", "")
 }
 
 fn vocabulary(before: Str, words: Str, after: Str) {
@@ -119,6 +159,5 @@ fn what_next(edit app: App) {
   }))
 
   if ui.is_pressed(:enter, help: "another case") { app.deal_next(app.level) }
-  if ui.is_pressed(:char('q'), help: "quit") { ui.quit() }
-  ui.key_help()
+  between_cases(edit app)
 }

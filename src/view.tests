@@ -95,3 +95,40 @@ test "a reply overwrites a pencil mark, and never the other way round" {
   expect screen.contains("+3 baker") and not screen.contains("~mouse")
   expect not screen_after("note king owl\rk w\r").contains("⇠")
 }
+
+test "the rules fit the screen, and the case is as it was afterward" {
+  rules = screen_after("k w\rhelp\r")
+  expect rules.contains("accuse fox child wig tea")
+    and rules.contains("quit")
+    and not rules.contains("…")
+  expect screen_after("k w\rhelp\r\r") == screen_after("k w\r")
+}
+
+test "a digit deals a case of its level, from the rules or a finished case" {
+  expect screen_after(each("new\r3", "a f ch p no\r3")).contains("hard case 2")
+  expect screen_after("3").contains("easy case 1")
+}
+
+test "a small terminal is asked to grow, and nothing is lost meanwhile" {
+  var app = sample_app(), session = ui.Session.new((80, 24))
+  session.send_keys("k w\rf")
+  before = render(edit app, edit session)
+  session.resize(each((79, 24), (80, 23)))
+  expect render(edit app, edit session).contains("need a terminal of 80 by 24")
+  session.resize((80, 24))
+  expect render(edit app, edit session) == before
+}
+
+const some_keys = [
+  "a ", "n ", "b ", "c ", "f ", "k ", "o ", "p ", "t ", "l ", "h ", "w ", "é", "\r", "\r", "\r",
+  "\x7f", "\x1b[A", "1", "2", "f a\r", "hint\r", "help\r", "a c ch p no\r", "a f ch p no\r",
+  "a b m w t\r",
+]
+
+test "no keys or screen size make the view panic" (choices: [u8; 24], columns: u8, rows: u8) {
+  var app = sample_app(), session = ui.Session.new((80, 24))
+  for choice in choices { session.send_keys(some_keys[choice % some_keys.size]) }
+  _ = render(edit app, edit session)
+  session.resize((columns, rows))
+  _ = render(edit app, edit session)
+}
