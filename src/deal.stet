@@ -11,7 +11,7 @@ pub table Level | rows: u8 | columns: u8 | suspects: Size | suspect_details: Siz
     | other_details: Size {
   easy   | 2 | 3 | 2 | 2 | 3
   medium | 3 | 3 | 3 | 2 | 2
-  hard   | 3 | 4 | 4 | 1 | 2
+  hard   | 3 | 4 | 5 | 1 | 2
 }
 
 // The same level and number always give the same case.
