@@ -75,7 +75,10 @@ fn App.ask(edit self, place: Place, topics: [Topic]) {
   wall = copy @game.case.wall
   had_heard_enough = @game.has_heard_enough
   var sentences = List<Text>()
-  for topic in topics {
+
+  // A detail that would be blurted out goes last, so that it isn't paid for.
+  habit = wall.masks[place].habit
+  for topic in topics.sorted_by(it => habit.quirk is :repeats and it == :detail(habit.detail)) {
     match @game.ask(Question { place, topic }) {
       :refused => sentences.push(speech.refusal(topic))
       :again(clue) => sentences.push_unique(speech.reply(wall, clue.reply))

@@ -1,4 +1,4 @@
-import ./samples { cat, king, pig, sample_case }
+import ./samples { cat, king, pig, sample_case, sample_wall }
 
 fn after(lines: [Str]) -> App {
   var app = App { level: :easy, number: 1, game: Game.new(sample_case()) }
@@ -53,4 +53,18 @@ test "a hint suggests a question, or pencils in a suspect's teller" {
   expect after(asked + ["hint"]).pencil == [Clue { place: cat, reply: :told_by(pig) }]
   expect last_said(asked + ["hint", "hint", "hint"]).starts_with("That leaves Fox.")
   expect not after(["hin", "hi fox"]).game.has_had_hint
+}
+
+test "a blurted detail is free, wherever it comes in the line" {
+  expect after([each("owl hour thief", "owl thief hour", "owl all")]).game.questions_asked == 1
+}
+
+test "what a line is spelled out as can be typed, and means the same" {
+  line = each("k t", "k l", "k h", "k w", "k a", "a f ch p no")
+  typed = command.parse(sample_wall(), line)
+  spelled = speech.spelled_out(sample_wall(), typed)
+  expect command.parse(
+    sample_wall(),
+    if typed is :accuse(_) { "accuse {spelled}" } else { spelled },
+  ) == typed
 }

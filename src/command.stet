@@ -23,19 +23,20 @@ type Meaning = mask(Place) | topic(Topic) | whole_story | value(Detail, Rank)
 
 data Word { text: Text, meaning: Meaning }
 
+// A detail's name is one of these only where it isn't the topic, as in "accuse fox thief child".
 const small_words = [
-  "a", "about", "an", "ask", "at", "did", "it", "me", "saw", "steal", "take", "tell", "the", "time",
-  "was", "you",
+  "a", "about", "an", "and", "ask", "at", "did", "happen", "hour", "it", "loot", "me", "saw",
+  "tell", "the", "thief", "was", "you",
 ]
 
 // Other ways to say a word of the vocabulary. These can't be cut short.
 table usual_word(word: Str) -> Str {
-  "what" or "hear" or "heard" => "all"
-  "told"                      => "who"
-  "when"                      => "hour"
-  "stolen"                    => "loot"
-  "teatime"                   => "tea"
-  else                        => word
+  "what" or "hear" or "heard"              => "all"
+  "told"                                   => "who"
+  "when" or "time"                         => "hour"
+  "take" or "taken" or "steal" or "stolen" => "loot"
+  "teatime"                                => "tea"
+  else                                     => word
 }
 
 pub fn parse(wall: Wall, line: Str) -> Command {

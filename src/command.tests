@@ -71,3 +71,8 @@ test "a note names a detail, or a neighbor as the teller" {
   expect complaint("note cat fox") == "Fox doesn't hang beside Cat."
   expect complaint(each("note", "note cat", "note cat wig tea")).starts_with("Name a mask, then")
 }
+
+test "a question about one detail isn't taken for one about all" {
+  expect parsed("fox, what time was it?") == :ask(fox, [:detail(:hour)])
+  expect parsed("fox, what did it take?") == :ask(fox, [:detail(:loot)])
+}

@@ -69,7 +69,10 @@ table question(topic: Topic) -> Str {
 pub fn spelled_out(wall: Wall, typed: Command) -> Text {
   match typed {
     :ask(place, [topic]) => "{wall.name(place)}, {question(topic)}"
-    :ask(place, topics) => "{wall.name(place)}, what did you hear? ({topics.size} questions)"
+    :ask(place, topics) => {
+      names = topics.map(topic => if topic is :detail(detail) { detail.name } else { "teller" })
+      "{wall.name(place)}, tell me about the {names.join(" and ")}."
+    }
     :accuse(solution) => account(wall, solution)
     :note(clue) => "Pencil in for {wall.name(clue.place)}: {reply(wall, clue.reply)}"
     :hint => "Ask the mask maker for a hint. It costs a star."
