@@ -1,4 +1,4 @@
-// masks [--level LEVEL] [--case NUMBER]
+// masks [LEVEL] [CASE]
 //
 // Plays The Gossiping Masks on the terminal until the player quits.
 import cli
@@ -16,7 +16,7 @@ data Options {
   case: u32?,            // play the case with this number, and not a random one
 }
 
-Options is cli.Cli { level as "--level", case as "--case NUMBER" }
+Options is cli.Cli { level as "LEVEL", case as "CASE" }
 
 // A random case gets a number that's short enough to pass on to a friend.
 const random_cases = 99_999

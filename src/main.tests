@@ -37,15 +37,15 @@ test "it says so if there's no terminal" {
   expect main() == 1 and Log.lines.any(line => line.contains("can't use the terminal"))
 }
 
-test "the options choose the case" {
+test "the command line chooses the case" {
   run_as_written()
-  Env.arguments = ["--level", "hard", "--case", "77"]
+  Env.arguments = ["hard", "77"]
   Stdin.after(1s, "\x03")
   _ = main()
   expect Stdout.out.contains("hard case 77")
 }
 
 test "a case number that isn't one is refused" {
-  Env.arguments = ["--case", each("-1", "seven", "4294967296")]
+  Env.arguments = ["easy", each("-1", "seven", "4294967296")]
   expect main() == 2
 }

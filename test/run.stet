@@ -1,11 +1,21 @@
-// Types into the built program, PROGRAM, on a terminal of its own, and checks what it draws.
-//
-// Keep this to starting, a key or two and quitting. Test whole screens with a ui.Session.
+// Plays a case on the largest wall, by typing into the built program on a terminal of its own. The
+// case was solved by hand, so this also notices if a case's number stops giving the same case.
 import exec
 import net
 import settings
 import tasks
 import extra/tui
+
+// The keys to type, and what the screen should then show.
+const moves: [(Str, Str); 7] = [
+  ("\r", "asked 0"),
+  ("Sun, who told you?\r", "I had it from Imp."),
+  ("imp thief\r", "It was a baker."),
+  ("hint\r", "Try asking"),
+  ("accuse imp guard brush noon\r", "your own notebook rules that out"),
+  ("accuse imp baker brush noon\r", "Solved!"),
+  ("\r", "hard case 2"),
+]
 
 // Plays the program's output on `screen`, which is a terminal emulator, until that shows `text`.
 fn wait_for(terminal: net.Conn, edit screen: tui.Pane, text: Str) {
@@ -25,15 +35,15 @@ fn main() {
     input_permit: exec.any_input(),
   }
 
-  // To pass arguments, write "{program} ARG" in place of `program`.
-  :started(child) = exec.start(program, options) else panic("it didn't start")
+  :started(child) = exec.start("{program} hard 1", options) else panic("it didn't start")
   terminal = Exec.stream(child, :input) else panic("it has no terminal")
   var screen = tui.Pane.new(80, 24, 0)
   wait_for(terminal, edit screen, "has been robbed")
-  terminal.add("\r".bytes)
-  wait_for(terminal, edit screen, "asked 0")
-  terminal.add("nonsense\r".bytes)
-  wait_for(terminal, edit screen, "isn't a word")
+  for (keys, expected) in moves {
+    terminal.add(keys.bytes)
+    wait_for(terminal, edit screen, expected)
+  }
+
   terminal.add("quit\r".bytes)
 
   // Read to the end, since it can't end while the terminal's buffer is full.
