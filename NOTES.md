@@ -15,3 +15,16 @@
 5. **The right answer wins, and no other does.**
 6. **A slip costs me nothing.** A line that isn't understood, a question that's refused and one that I've already asked aren't counted.
 7. **Nothing is given away.** Until the case is over, the screen shows no more of it than I've asked for.
+
+## Other rules that a player would notice
+- A line that asks about several details counts a question for each new one. A blurted detail is free.
+- Accusing a mask that isn't a suspect, or repeating an accusation, doesn't use up a try.
+- A wrong accusation is told only whether the notebook already ruled it out, and not which part was wrong.
+- "Heard enough" and "your own notebook rules that out" err on the side of silence, so a sharp player may know the answer before the game says so.
+- Par is halfway between a set of questions that would do in hindsight and all of the available ones.
+- A hint suggests a question until the notebook settles the case. Then each one clears a suspect and pencils in its teller, and the last names the eyewitness. None gives the event.
+- A reply hides a pencil mark on the same question, and the game never checks pencil marks.
+- Every suspect talks about the same number of details, and never all three. In every case, each detail is told wrong by some mask that will talk about it.
+- A face has the same quirk in every case, but the detail that it applies to is dealt afresh.
+- The next case has the next number. Nothing is saved.
+- `hint`, `new` and `quit` have to be typed in full.
