@@ -67,8 +67,6 @@ pub fn rules_out(wall: Wall, clues: [Clue], solution: Solution) -> Bool {
   var is_reached = List.filled(wall.masks.size, false)
   is_reached[first.place] = true
   while is_reached.has(false) {
-    invariant 0 <= done <= tellings.size and tellings.has(first)
-    invariant is_reached.size == wall.masks.size
     invariant every telling in seen { tellings.has(telling) }
     invariant every telling in tellings {
       telling.place < is_reached.size and is_reached[telling.place]
@@ -91,10 +89,7 @@ pub fn rules_out(wall: Wall, clues: [Clue], solution: Solution) -> Bool {
     }
 
     from = tellings[done]
-    spec before = tellings
     for listener in 0..wall.masks.size {
-      invariant before.size <= tellings.size and tellings[..before.size] == before
-      invariant is_reached.size == wall.masks.size
       invariant every telling in seen { tellings.has(telling) }
       invariant every telling in tellings {
         telling.place < is_reached.size and is_reached[telling.place]
@@ -127,14 +122,7 @@ proof fn is_found(wall: Wall, clues: [Clue], rumor: Rumor, tellings: [Telling], 
   claim tellings.has(Telling { place, story: rumor.accounts[place].story })
   decreases rumor.accounts[place].turn
 
-  prove is_honest(wall, rumor.solution, rumor.accounts, place)
-
-  if rumor.accounts[place].teller is some(teller) {
-    is_found(wall, clues, rumor, tellings, teller)
-    from = Telling { place: teller, story: rumor.accounts[teller].story }
-    prove pass_on(wall, clues, rumor.solution.witness, from, place)
-      == some(Telling { place, story: rumor.accounts[place].story })
-  }
+  if rumor.accounts[place].teller is some(teller) { is_found(wall, clues, rumor, tellings, teller) }
 }
 
 // Whether the clues rule out every solution but this one.
