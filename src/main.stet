@@ -12,7 +12,7 @@ import ./view
 
 // A deduction game: question a wall of masks, and find the one that saw the theft.
 data Options {
-  level: Level = :easy,  // the size of the wall
+  level: Level = :easy,  // easy (the default), medium or hard
   case: u32?,            // play the case with this number, and not a random one
 }
 
