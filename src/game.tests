@@ -81,6 +81,7 @@ test "hints lead to enough clues within par, and then to the eyewitness" (
   level: Level,
   number: Int,
 ) {
+  set_time_limit(120s)  // Each hint solves the case afresh.
   var game = Game.new(deal(level, number)), cleared = Set<Place>()
   loop {
     match game.hint() {
