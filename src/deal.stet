@@ -14,8 +14,18 @@ pub table Level | rows: u8 | columns: u8 | suspects: Size | suspect_details: Siz
   hard   | 3 | 4 | 5 | 1 | 2
 }
 
+// Whether some mask that will talk about this detail has it wrong.
+spec fn is_told_wrong(case: Case, detail: Detail) -> Bool {
+  any place in 0..case.wall.masks.size {
+    case.wall.masks[place].speaks_of.has(detail)
+      and case.rumor.accounts[place].story.rank(detail) != case.rumor.solution.event.rank(detail)
+  }
+}
+
 // The same level and number always give the same case.
 pub fn deal(level: Level, number: Int) -> Case {
+  claim every detail in Detail.all { is_told_wrong(result, detail) }
+
   var rng = random.stream(number, Int(level))
 
   // The solution is drawn just once, so that those that seldom make a fair case are no rarer.

@@ -1,4 +1,6 @@
+import ./game { Game }
 import ./model { fitting_solutions }
+import ./wall { Question }
 
 test "by the model, a dealt case has one solution, and it's the dealer's" (
   level: Level,
@@ -18,6 +20,24 @@ test "a wall is as its level says" (level: Level, number: Int) {
   for mask in masks {
     expect mask.habit.quirk is not :repeats or mask.speaks_of.has(mask.habit.detail)
     expect not mask.is_suspect or mask.speaks_of.size == level.suspect_details
+    expect not mask.is_suspect or Detail.all.any(detail => not mask.speaks_of.has(detail))
+    expect Set.of(mask.speaks_of).size == mask.speaks_of.size
+    expect mask.habit.quirk == mask.face.quirk
+  }
+}
+
+test "a player who asks every mask about a detail hears it told wrong" (level: Level, number: Int) {
+  case = deal(level, number)
+  var game = Game.new(case)
+  for detail in Detail.all {
+    for place in 0..case.wall.masks.size {
+      _ = game.ask(Question { place, topic: :detail(detail) })
+    }
+
+    real = case.rumor.solution.event.rank(detail)
+    expect game.notebook.any(
+      clue => clue.reply is :heard(about, rank) and about == detail and rank != real
+    )
   }
 }
 

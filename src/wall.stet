@@ -58,6 +58,9 @@ pub fn Wall.is_available(self, question: Question) -> Bool {
 
 pub fn Wall.available_questions(self) -> List<Question> {
   claim every question in result { @is_available(question) }
+  claim every question: Question {
+    if @is_available(question) { result.has(question) }
+  }
 
   var questions = List<Question>()
   for place, mask in @masks {
