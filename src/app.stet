@@ -1,10 +1,10 @@
 // The state of the interface, and what each typed line does to it. It knows nothing of the screen.
-import ./command
+import ./command { Command }
 import ./deal { Level, deal }
 import ./game { Game, max_accusations }
 import ./rumor { Clue, Solution }
 import ./speech
-import ./wall { Place, Question, Topic }
+import ./wall { Place, Question, Topic, Wall }
 
 pub type Speaker = player | mask(Place) | narrator
 
@@ -46,7 +46,36 @@ pub fn App.preview(self) -> Text {
   speech.spelled_out(@game.case.wall, typed)
 }
 
+// Returns none for a line that isn't understood.
+fn understood(wall: Wall, line: Str) -> Command? {
+  command.parse(wall, line) catch _ { none }
+}
+
+// Only a new question, a new accusation of a suspect or a hint can cost the player anything.
+spec fn is_free(game: Game, typed: Command?) -> Bool {
+  match typed {
+    some(:ask(place, topics)) => every topic in topics {
+      not game.is_new(Question { place, topic })
+    }
+    some(:accuse(guess)) => not game.uses_a_try(guess)
+    some(:hint) => false
+    else => true
+  }
+}
+
 pub fn App.enter_line(edit self) {
+  spec meant = understood((old @game).case.wall, old @typed)
+
+  // A slip costs nothing. The game holds the count, the tries, the notebook and the stars.
+  claim if is_free(old @game, meant) or (old @game).is_over() { identical(@game, old @game) }
+
+  // Any other line costs only what it asks for.
+  claim meant is some(:ask(_, _))
+    or (@game.questions_asked == old @game.questions_asked and @game.notebook == old @game.notebook)
+  claim meant is some(:accuse(_)) or @game.accusations == old @game.accusations
+  claim meant is some(:hint) or @game.has_had_hint == old @game.has_had_hint
+  claim @game.par == old @game.par and identical(@game.case, old @game.case)
+
   line = replace(edit @typed, "")
   if line.is_blank() or @game.is_over() { return }
   @history.push(line)
@@ -67,7 +96,7 @@ pub fn App.enter_line(edit self) {
   }
 }
 
-fn App.echo(edit self, typed: command.Command) {
+fn App.echo(edit self, typed: Command) {
   @dialogue.push(Line { speaker: :player, text: speech.spelled_out(@game.case.wall, typed) })
 }
 
@@ -122,6 +151,8 @@ pub fn App.pencil_on_show(self) -> List<Clue> {
 
 fn App.accuse(edit self, guess: Solution) {
   proved require not @game.is_over()
+
+  claim (old @game).uses_a_try(guess) or identical(@game, old @game)
 
   wall = copy @game.case.wall
   verdict = @game.accuse(guess)

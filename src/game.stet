@@ -71,12 +71,23 @@ pub fn Game.noted(self, question: Question) -> Clue? {
   @notebook.first_where(clue => clue.question() == question)
 }
 
+// Whether the mask would answer, and hasn't already.
+pub spec fn Game.is_new(self, question: Question) -> Bool {
+  @case.wall.is_available(question) and every clue in @notebook { clue.question() != question }
+}
+
 // `blurted` is a detail that a mask which repeats it has added unasked.
 pub type Answer = refused | again(Clue) | fresh(clue: Clue, blurted: Clue?)
 
 pub fn Game.ask(edit self, question: Question) -> Answer {
   claim (result is :refused) == not @case.wall.is_available(question)
-  claim identical(@case, old @case) and @accusations == old @accusations
+  claim identical(self, Game {
+    ..old self,
+    notebook: @notebook,
+    questions_asked: @questions_asked,
+    has_heard_enough: @has_heard_enough,
+  })
+
   claim match result {
     :refused => identical(self, old self)
     :again(clue) =>
@@ -119,12 +130,19 @@ pub type Verdict =
   | not_a_suspect  // This and the next cost nothing.
   | tried_before
 
+pub spec fn Game.uses_a_try(self, guess: Solution) -> Bool {
+  guess.witness < @case.wall.masks.size
+    and @case.wall.masks[guess.witness].is_suspect
+    and not @accusations.has(guess)
+}
+
 pub fn Game.accuse(edit self, guess: Solution) -> Verdict {
   require guess.witness < @case.wall.masks.size
   proved require not @is_over()
 
   claim (result is :right) == (guess == @case.rumor.solution)
   claim @is_solved() == (result is :right)
+  claim (result is :not_a_suspect | :tried_before) == not (old self).uses_a_try(guess)
   claim every rumor: Rumor {
     if result is :contradicted and fits(@case.wall, @notebook, rumor) { rumor.solution != guess }
   }
