@@ -1,12 +1,10 @@
+import ./game { Award }
+import ./player { Move, enter, random_moves }
 import ./samples { cat, king, pig, sample_case, sample_wall }
 
 fn after(lines: [Str]) -> App {
   var app = App { level: :easy, number: 1, game: Game.new(sample_case()) }
-  for line in lines {
-    app.typed = line
-    app.enter_line()
-  }
-
+  for line in lines { enter(edit app, line) }
   app
 }
 
@@ -67,4 +65,70 @@ test "what a line is spelled out as can be typed, and means the same" {
     sample_wall(),
     if typed is :accuse(_) { "accuse {spelled}" } else { spelled },
   ) == typed
+}
+
+// What the player should have been charged, going by NOTES.md and none of the game's code.
+data Bill {
+  answered: Set<Question> = Set(),
+  questions: Int = 0,
+  tries: List<Solution> = [],
+  has_had_hint: Bool = false,
+}
+
+fn Bill.charge(edit self, wall: Wall, move: Move) {
+  match move {
+    :ask(place, topics) => @charge_questions(wall, place, topics)
+    :ask_all(place) =>
+      @charge_questions(wall, place, wall.masks[place].speaks_of.map(it => Topic.detail(it)))
+    :accuse(guess) => if wall.masks[guess.witness].is_suspect { @tries.push_unique(guess) }
+    :hint => @has_had_hint = true
+    else => {}
+  }
+}
+
+fn Bill.charge_questions(edit self, wall: Wall, place: Place, topics: [Topic]) {
+  mask = wall.masks[place]
+  var fresh = Set<Question>()
+  for topic in topics {
+    will_say = if topic is :detail(it) { mask.speaks_of.has(it) } else { not mask.is_suspect }
+    question = Question { place, topic }
+    if will_say and not @answered.has(question) { fresh.add(question) }
+  }
+
+  // A repeated detail comes free with any other new answer.
+  blurted = Question { place, topic: :detail(mask.habit.detail) }
+  if mask.habit.quirk is :repeats and fresh.any(question => question != blurted) {
+    fresh.retain(question => question != blurted)
+    @answered.add(blurted)
+  }
+
+  @questions += fresh.size
+  @answered.add_all(fresh)
+}
+
+test "every line costs what the rules say, and the stars follow" (
+  level: Level,
+  number: Int,
+  seed: Int,
+) {
+  case = deal(level, number)
+  var app = App.new(level, number), bill = Bill {}
+  for move in random_moves(case.wall, seed) + [:accuse(case.rumor.solution), :hint] {
+    is_over = bill.tries.size == 3 or bill.tries.has(case.rumor.solution)
+    if not is_over { bill.charge(case.wall, move) }
+    enter(edit app, move.line(case.wall))
+    expect bill == Bill {
+      answered: Set.of(app.game.notebook.map(clue => clue.question())),
+      questions: app.game.questions_asked,
+      tries: app.game.accusations,
+      has_had_hint: app.game.has_had_hint,
+    }
+  }
+
+  has_won = bill.tries.has(case.rumor.solution)
+  expect Award.all.map(award => app.game.has_earned(award)) == [
+    has_won,
+    has_won and bill.questions <= app.game.par,
+    has_won and bill.tries.size == 1 and not bill.has_had_hint,
+  ]
 }

@@ -1,0 +1,93 @@
+// A player whose moves are generated, for tests that play dealt cases.
+import random { Rng }
+import ./app { App }
+import ./rumor { Solution }
+import ./story { Detail, Rank, Story, story_count }
+import ./wall { Place, Topic, Wall }
+
+// What the player means by a line, which a test can know without the game's parser.
+pub type Move =
+  | ask(Place, List<Topic>)
+  | ask_all(Place)
+  | accuse(Solution)
+  | note_detail(Place, Detail, Rank)
+  | note_teller(Place, Place)
+  | hint
+  | help
+  | slip(Text)
+
+pub fn Move.line(self, wall: Wall) -> Text {
+  match self {
+    :ask(place, topics) => {
+      words = topics.map(topic => if topic is :detail(detail) { detail.name } else { "who" })
+      "{wall.name(place)} {words.join(" ")}"
+    }
+    :ask_all(place) => "{wall.name(place)} all"
+    :accuse(guess) => {
+      words = Detail.all.map(detail => detail.word(guess.event.rank(detail)))
+      "accuse {wall.name(guess.witness)} {words.join(" ")}"
+    }
+    :note_detail(place, detail, rank) => "note {wall.name(place)} {detail.word(rank)}"
+    :note_teller(place, teller) => "note {wall.name(place)} {wall.name(teller)}"
+    :hint => "hint"
+    :help => "help"
+    :slip(text) => text
+  }
+}
+
+// Each is a near miss of a line that would cost something. MASK stands for a mask on the wall.
+const slips = [
+  "",
+  " ",
+  "?",
+  "MASK",
+  "who",
+  "all",
+  "MASK MASK loot",
+  "MASK loot whoo",
+  "zebra who",
+  "accuse",
+  "accuse MASK",
+  "accuse MASK child wig",
+  "accuse MASK child wig d",
+  "accuse MASK child giant wig tea",
+  "accuse MASK child wig tea now",
+  "note MASK",
+  "note MASK who",
+  "hin",
+  "hints",
+  "hint MASK",
+  "qui",
+]
+
+fn random_move(wall: Wall, edit rng: Rng) -> Move {
+  place = rng.below(wall.masks.size)
+  detail = Detail.all[rng.below(3)]
+  match rng.below(24) {
+    0..=4 => :ask(place, [:teller])
+    5..=8 => :ask(place, [:detail(detail)])
+    9..=11 => :ask(place, List.filled_by(3, _ => Topic.detail(Detail.all[rng.below(3)])))
+    12..=13 => :ask_all(place)
+    14..=15 => :accuse(Solution { witness: place, event: Story.numbered(rng.below(story_count)) })
+    16 => :note_detail(place, detail, rng.below(5) + 1)
+    17..=18 => :note_teller(place, rng.below(wall.masks.size))
+    19 => if rng.below(3) == 0 { :hint } else { :help }
+    else => :slip(slips[rng.below(slips.size)].replace("MASK", wall.name(place)))
+  }
+}
+
+// Returns about enough moves to finish a case. Some repeat an earlier one.
+pub fn random_moves(wall: Wall, seed: Int) -> List<Move> {
+  var rng = random.new(seed), moves = List<Move>()
+  for _ in 0..5 * wall.masks.size {
+    earlier: Move? = if rng.below(6) == 0 { rng.choice(moves) } else { none }
+    moves.push(earlier else random_move(wall, edit rng))
+  }
+
+  moves
+}
+
+pub fn enter(edit app: App, line: Str) {
+  app.typed = line
+  app.enter_line()
+}
