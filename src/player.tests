@@ -35,6 +35,11 @@ pub fn Move.line(self, wall: Wall) -> Text {
   }
 }
 
+// The keys that make the move, and come back from the rules.
+pub fn Move.keys(self, wall: Wall) -> Text {
+  @line(wall) + if self is :help { "\r\r" } else { "\r" }
+}
+
 // Each is a near miss of a line that would cost something. MASK stands for a mask on the wall.
 const slips = [
   "",

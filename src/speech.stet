@@ -39,17 +39,21 @@ pub fn reply(wall: Wall, given: Reply) -> Text {
   }
 }
 
+const long_refusal = "My lips are sealed."
+
 pub fn refusal(topic: Topic) -> Text {
   match topic {
-    :detail(detail) => "The {detail.name}? My lips are sealed."
+    :detail(detail) => "The {detail.name}? {long_refusal}"
     :teller => "I never name my sources."
   }
 }
 
-// A greeting is left off a long speech, to keep it on one row.
+// A long speech has no greeting and shorter refusals, to keep it on one row. A large wall leaves
+// only two, and "You've heard enough" may need the other.
 pub fn quote(mask: Mask, sentences: [Text]) -> Text {
   said = sentences.join(" ")
-  if sentences.size > 2 { "\"{said}\"" } else { "\"{greeting(mask.face)} {said}\"" }
+  if sentences.size > 2 { return "\"{said.replace(long_refusal, "I won't say.")}\"" }
+  "\"{greeting(mask.face)} {said}\""
 }
 
 pub fn account(wall: Wall, solution: Solution) -> Text {

@@ -1,7 +1,10 @@
 import random
 import ./case { Case }
+import ./deal { deal }
 import ./game { Game }
-import ./rumor { Solution, spread }
+import ./player { Move, random_moves }
+import ./reader { read_speeches }
+import ./rumor { Clue, Solution, spread }
 import ./samples { cat, fox, king, sample_case, sample_wall }
 import ./story { Story }
 
@@ -131,4 +134,25 @@ test "no keys or screen size make the view panic" (choices: [u8; 24], columns: u
   _ = render(edit app, edit session)
   session.resize((columns, rows))
   _ = render(edit app, edit session)
+}
+
+test "a long speech stays on one row, so that the next line can't push its clue away" {
+  expect screen_after("owl loot hour thief\r", App.new(:hard, 14))
+    .contains(`Owl: "The loot? I won't say. The hour? I won't say. It was a guard."`)
+}
+
+test "the screen says just what the notebook holds, after every move" (
+  level: Level,
+  number: Int,
+  seed: Int,
+) {
+  wall = deal(level, number).wall
+  var app = App.new(level, number), session = ui.Session.new((80, 24)), spoken = Set<Clue>()
+  for move in random_moves(wall, seed) {
+    session.send_keys(move.keys(wall))
+    screen = render(edit app, edit session)
+    if app.game.is_over() { break }
+    spoken.add_all(read_speeches(wall, screen))
+    expect spoken == Set.of(app.game.notebook)
+  }
 }
