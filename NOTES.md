@@ -23,6 +23,7 @@
 - "Heard enough" and "your own notebook rules that out" err on the side of silence, so a sharp player may know the answer before the game says so.
 - Par is halfway between a set of questions that would do in hindsight and all of the available ones.
 - A hint suggests a question until the notebook settles the case. Then each one clears a suspect and pencils in its teller, and the last names the eyewitness. None gives the event.
+- In the notebook, a mask that's more than six tellers down a chain starts again at the margin and names its teller, as in `Imp ←Owl`.
 - A reply hides a pencil mark on the same question, and the game never checks pencil marks.
 - Every suspect talks about the same number of details, and never all three. In every case, each detail is told wrong by some mask that will talk about it.
 - A face has the same quirk in every case, but the detail that it applies to is dealt afresh.

@@ -54,34 +54,42 @@ fn arrange(wall: Wall, clues: [Clue]) -> List<Entry> {
   places = List.filled_by(wall.masks.size, place => Size(place))
   var entries = List<Entry>()
   for place in places.sorted_by(it => not wall.masks[it].is_suspect) {
-    if teller_of(clues, place) is not none { continue }
-    entries.push(Entry { place, branch: "" })
-    add_listeners(edit entries, places, clues, place, "")
+    if teller_of(clues, place) is none { add_chain(edit entries, places, clues, place) }
   }
 
   entries
 }
 
+// A mask that's too far down a chain for its name to fit starts another, just below.
+fn add_chain(edit entries: List<Entry>, places: [Place], clues: [Clue], first: Place) {
+  var too_deep = List<Place>()
+  entries.push(Entry { place: first, branch: "" })
+  add_listeners(edit entries, edit too_deep, places, clues, first, "")
+  for place in too_deep { add_chain(edit entries, places, clues, place) }
+}
+
 fn add_listeners(
   edit entries: List<Entry>,
+  edit too_deep: List<Place>,
   places: [Place],
   clues: [Clue],
   teller: Place,
   indent: Str,
 ) {
   listeners = places.filter(place => teller_of(clues, place) == some(teller))
+  if indent.char_count() == branch_columns { return too_deep.extend(listeners) }
   for at, place in listeners {
-    is_last = at == listeners.size - 1
-    entries.push(Entry { place, branch: indent + if is_last { "└" } else { "├" } })
-    add_listeners(edit entries, places, clues, place, indent + if is_last { " " } else { "│" })
+    (branch, below) = if at == listeners.size - 1 { ("└", " ") } else { ("├", "│") }
+    entries.push(Entry { place, branch: indent + branch })
+    add_listeners(edit entries, edit too_deep, places, clues, place, indent + below)
   }
 }
 
-// A very long chain loses its left end, so that the name still fits.
-fn shortened(branch: Str) -> Text {
-  chars = branch.char_list()
-  if chars.size <= branch_columns { return branch }
-  "…" + chars.last_items(branch_columns - 1).map(char => "{char}").join("")
+// Says where a mask that starts a chain got the story, or that it can be asked.
+fn source(wall: Wall, clues: [Clue], place: Place) -> Run {
+  if clues.has(Clue { place, reply: :saw_it }) { return Run { text: " saw it", style: strong } }
+  if teller_of(clues, place) is some(teller) { return Run { text: " ←{wall.name(teller)}" } }
+  Run { text: if wall.masks[place].answers(:teller) { " who?" } else { "" }, style: faint }
 }
 
 fn draw_entry(
@@ -93,19 +101,10 @@ fn draw_entry(
   entry: Entry,
 ) {
   mask = wall.masks[entry.place]
-  remark = if clues.has(Clue { place: entry.place, reply: :saw_it }) {
-    Run { text: " saw it", style: strong }
-  } else {
-    Run {
-      text: if entry.branch.is_empty() and mask.answers(:teller) { " who?" } else { "" },
-      style: faint,
-    }
-  }
-
   frame.put_row(0, row, [
-    Run { text: shortened(entry.branch), style: faint },
+    Run { text: entry.branch, style: faint },
     Run { text: name_tag(mask), style: name_style(mask) },
-    remark,
+    if entry.branch.is_empty() { source(wall, clues, entry.place) } else { Run { text: "" } },
   ])
 
   for at, detail in Detail.all {

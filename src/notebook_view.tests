@@ -1,5 +1,6 @@
 import ./deal { Level, deal }
 import ./samples { cat, fox, king, owl, pig, sample_wall }
+import ./wall { Question }
 
 test "replies are arranged by who told whom" {
   var frame = Frame.new((columns, min_height(sample_wall())))
@@ -36,8 +37,25 @@ test "a chain's lines pass by a longer one" {
   expect arrange(sample_wall(), clues).map(entry => entry.branch) == ["", "├", "│└", "└", "", ""]
 }
 
-test "a very long chain is shortened" {
-  expect shortened("│    └") == "│    └" and shortened("│  │   └") == "…│   └"
+test "a very long chain starts again at the margin, and names the teller there" {
+  case = deal(:hard, 5)
+  clues = List.filled_by(12, place => case.rumor.answer(Question { place, topic: :teller }))
+  var frame = Frame.new((name_columns, min_height(case.wall)))
+  draw(edit frame, case.wall, clues, [])
+  expect frame.text().lines()[1..13].map(line => line.trim_end()) == [
+    "Moon* saw it",
+    "├King",
+    "└Sun",
+    " ├Echo*",
+    " │└Ram",
+    " └Goat*",
+    "  └Cat",
+    "   └Fox*",
+    "    └Pig",
+    "     └Owl",
+    "Imp ←Owl",
+    "└Bat*",
+  ]
 }
 
 test "every mask has one row, whatever has been asked" (level: Level, number: Int, step: u8) {

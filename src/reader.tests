@@ -1,8 +1,8 @@
 // Reads clues back off the screen, as a player would. It calls none of the code that words or draws
-// them, and has its own copy of the scales.
+// them, and has its own copy of the scales. It panics at anything that's out of place.
 import ./rumor { Clue, Reply }
-import ./story { Detail }
-import ./wall { Place, Wall }
+import ./story { Detail, Quirk }
+import ./wall { Mask, Place, Wall }
 
 const scales: [[Str; 5]; 3] = [
   ["mouse", "child", "baker", "guard", "giant"],
@@ -40,4 +40,87 @@ pub fn read_speeches(wall: Wall, screen: Str) -> Set<Clue> {
   }
 
   clues
+}
+
+// An 80 by 24 screen has the wall to the left of this column, and the notebook from here on.
+const notebook_left = 41
+
+data Grid { rows: List<List<Char>> }
+
+fn Grid.new(screen: Str) -> Grid { Grid { rows: screen.lines().map(row => row.char_list()) } }
+
+fn Grid.at(self, column: Int, row: Int) -> Char { @rows.get(row)?.get(column) else ' ' }
+
+fn Grid.text(self, column: Int, row: Int, width: Size) -> Text {
+  List.filled_by(width, at => "{@at(column + at, row)}").join("").trim()
+}
+
+table legend(quirk: Quirk) -> Char {
+  :repeats     => '='
+  :reverses    => '⇄'
+  :exaggerates => '+'
+}
+
+// Reads a name, which has a star just if the mask is a suspect.
+fn tagged(wall: Wall, tag: Str) -> Place {
+  place = named(wall, tag.trim_suffix("*")) else panic("\"{tag}\" isn't a mask")
+  if wall.masks[place].is_suspect != tag.ends_with("*") { panic("{tag} is starred wrongly") }
+  place
+}
+
+// Returns what's written in ink in the notebook's cells, branches and remarks.
+pub fn read_notebook(wall: Wall, screen: Str) -> Set<Clue> {
+  grid = Grid(screen)
+  var clues = Set<Clue>(), listed = Set<Place>()
+  for row in 2..2 + wall.masks.size {
+    var column = notebook_left
+    while grid.at(column, row) is ' ' | '│' | '├' | '└' { column += 1 }
+    (tag, remark) = label_at(grid, column, row)
+    place = tagged(wall, tag)
+    if listed.has(place) { panic("{tag} has two rows") }
+    listed.add(place)
+
+    var replies = Detail.all.filter_map(detail => read_cell(grid, row, wall.masks[place], detail))
+    if column > notebook_left {
+      replies.push(:told_by(follow_branch(wall, grid, column - 1, row)))
+    } else if remark.strip_prefix("←") is some(name) and named(wall, name) is some(teller) {
+      replies.push(:told_by(teller))
+    } else if remark == "saw it" {
+      replies.push(:saw_it)
+    } else if remark != if wall.masks[place].is_suspect { "" } else { "who?" } {
+      panic("{tag} has the remark \"{remark}\"")
+    }
+
+    for reply in replies { clues.add(Clue { place, reply }) }
+  }
+
+  clues
+}
+
+// Returns the name that starts here in the notebook's first column, and the remark after it.
+fn label_at(grid: Grid, column: Int, row: Int) -> (Text, Text) {
+  label = grid.text(column, row, max(notebook_left + 12 - column, 0))
+  (tag, remark) = label.cut(' ')
+  (tag, remark else "")
+}
+
+// Follows a line up to the name that it hangs from.
+fn follow_branch(wall: Wall, grid: Grid, column: Int, from_row: Int) -> Place {
+  var row = from_row - 1
+  while grid.at(column, row) is '│' | '├' { row -= 1 }
+  tagged(wall, label_at(grid, column, row).0)
+}
+
+fn read_cell(grid: Grid, row: Int, mask: Mask, detail: Detail) -> Reply? {
+  column = notebook_left + 13 + 9 * Int(detail)
+  if grid.text(column, 1, 8) != detail.name { panic("the {detail.name} has the wrong heading") }
+  habit = if mask.habit.detail == detail { legend(mask.habit.quirk) } else { ' ' }
+  if grid.at(column - 1, row) != habit { panic("{mask.face.title}'s habit is noted wrongly") }
+
+  cell = grid.text(column, row, 8)
+  if cell.has('~') or cell == if mask.speaks_of.has(detail) { "?" } else { "·" } { return none }
+  (number, word) = cell.cut(' ')
+  reply = on_scale(detail, word else cell)
+  if reply is :heard(_, rank) and number != "{rank}" { panic("\"{cell}\" has the wrong number") }
+  reply
 }

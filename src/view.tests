@@ -3,10 +3,10 @@ import ./case { Case }
 import ./deal { deal }
 import ./game { Game }
 import ./player { Move, random_moves }
-import ./reader { read_speeches }
+import ./reader { read_notebook, read_speeches }
 import ./rumor { Clue, Solution, spread }
 import ./samples { cat, fox, king, sample_case, sample_wall }
-import ./story { Story }
+import ./story { Detail, Story }
 
 fn sample_app() -> App {
   App { level: :easy, number: 1, game: Game.new(sample_case()) }
@@ -154,5 +154,34 @@ test "the screen says just what the notebook holds, after every move" (
     if app.game.is_over() { break }
     spoken.add_all(read_speeches(wall, screen))
     expect spoken == Set.of(app.game.notebook)
+    expect read_notebook(wall, screen) == spoken
   }
+}
+
+fn expect_whole_rumor_at_end(level: Level, number: Int) {
+  case = deal(level, number)
+  var whole = Set<Clue>()
+  for place, account in case.rumor.accounts {
+    for detail in Detail.all {
+      whole.add(Clue { place, reply: :heard(detail, account.story.rank(detail)) })
+    }
+
+    whole.add(Clue {
+      place,
+      reply: if account.teller is some(it) { :told_by(it) } else { :saw_it },
+    })
+  }
+
+  screen = screen_after(Move.accuse(case.rumor.solution).keys(case.wall), App.new(level, number))
+  expect read_notebook(case.wall, screen) == whole
+}
+
+test "a finished case shows the rumor as it really went" (level: Level, number: Int) {
+  expect_whole_rumor_at_end(level, number)
+}
+
+test "even the longest chains can be followed" {
+  (level, number) = each((Level.medium, 50), (:hard, 5), (:hard, 493), (:hard, 1063))
+  expect deal(level, number).rumor.accounts.any(account => account.turn >= 7)
+  expect_whole_rumor_at_end(level, number)
 }
