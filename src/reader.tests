@@ -124,3 +124,78 @@ fn read_cell(grid: Grid, row: Int, mask: Mask, detail: Detail) -> Reply? {
   if reply is :heard(_, rank) and number != "{rank}" { panic("\"{cell}\" has the wrong number") }
   reply
 }
+
+// Where a mask's name is on the wall. Its face is in the three rows above, and its habit is below.
+data Spot { column: Int, row: Int }
+
+fn Spot.covers(self, column: Int, row: Int) -> Bool {
+  @column - 2 <= column <= @column + 4 and @row - 3 <= row <= @row + 1
+}
+
+fn find_name(wall: Wall, grid: Grid, place: Place) -> Spot {
+  name = wall.masks[place].face.title
+  for row in 0..grid.rows.size {
+    for column in 0..notebook_left {
+      if Char(name[0]) == grid.at(column, row) and grid.text(column, row, name.size) == name {
+        _ = tagged(wall, grid.text(column, row, name.size + 1))
+        return Spot { column, row }
+      }
+    }
+  }
+
+  panic("{name} isn't on the wall")
+}
+
+// Returns the first mask that's met by going from a cell in steps of this size.
+fn mask_toward(spots: [Spot], column: Int, row: Int, right: Int, down: Int) -> Place {
+  for steps in 1..8 {
+    if spots.find_where(spot => spot.covers(column + steps * right, row + steps * down))
+        is some(place) {
+      return place
+    }
+  }
+
+  panic("an arrow has no mask at one end")
+}
+
+// Returns what the wall's solid arrows and its sign say.
+pub fn read_wall(wall: Wall, screen: Str) -> Set<Clue> {
+  grid = Grid(screen)
+  spots = List.filled_by(wall.masks.size, place => find_name(wall, grid, place))
+  var clues = Set<Clue>()
+  for place, mask in wall.masks {
+    spot = spots[place]
+    rows_above = Set.of(spots.map(it => it.row)).count(row => row < spot.row)
+    masks_before = spots.count(it => it.row == spot.row and it.column < spot.column)
+    if rows_above != mask.row or masks_before != mask.column {
+      panic("{mask.face.title} hangs wrongly")
+    }
+
+    caption = grid.text(spot.column - 2, spot.row + 1, 8)
+    if caption == "WITNESS" {
+      clues.add(Clue { place, reply: :saw_it })
+    } else if caption != "{legend(mask.habit.quirk)} {mask.habit.detail.name}" {
+      panic("{mask.face.title} has the caption \"{caption}\"")
+    }
+  }
+
+  for row in 0..grid.rows.size {
+    for column in 0..notebook_left {
+      (right, down) = match grid.at(column, row) {
+        '→' => (1, 0)
+        '←' => (-1, 0)
+        '↓' => (0, 1)
+        '↑' => (0, -1)
+        else => continue
+      }
+
+      teller = mask_toward(spots, column, row, -right, -down)
+      clues.add(Clue {
+        place: mask_toward(spots, column, row, right, down),
+        reply: :told_by(teller),
+      })
+    }
+  }
+
+  clues
+}

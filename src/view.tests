@@ -3,7 +3,7 @@ import ./case { Case }
 import ./deal { deal }
 import ./game { Game }
 import ./player { Move, random_moves }
-import ./reader { read_notebook, read_speeches }
+import ./reader { read_notebook, read_speeches, read_wall }
 import ./rumor { Clue, Solution, spread }
 import ./samples { cat, fox, king, sample_case, sample_wall }
 import ./story { Detail, Story }
@@ -155,6 +155,7 @@ test "the screen says just what the notebook holds, after every move" (
     spoken.add_all(read_speeches(wall, screen))
     expect spoken == Set.of(app.game.notebook)
     expect read_notebook(wall, screen) == spoken
+    expect read_wall(wall, screen) == spoken.filter(clue => clue.reply is not :heard(_, _))
   }
 }
 
@@ -174,6 +175,7 @@ fn expect_whole_rumor_at_end(level: Level, number: Int) {
 
   screen = screen_after(Move.accuse(case.rumor.solution).keys(case.wall), App.new(level, number))
   expect read_notebook(case.wall, screen) == whole
+  expect read_wall(case.wall, screen) == whole.filter(clue => clue.reply is not :heard(_, _))
 }
 
 test "a finished case shows the rumor as it really went" (level: Level, number: Int) {
