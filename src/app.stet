@@ -1,6 +1,6 @@
 // The state of the interface, and what each typed line does to it. It knows nothing of the screen.
 import ./command { Command }
-import ./deal { Level, deal }
+import ./deal { Level }
 import ./game { Game, max_accusations }
 import ./rumor { Clue, Solution }
 import ./speech
@@ -25,7 +25,7 @@ pub data App {
 }
 
 pub fn App.new(level: Level, number: Int) -> App {
-  var app = App { level, number, game: Game.new(deal(level, number)) }
+  var app = App { level, number, game: Game.dealt(level, number) }
   app.narrate("The shop has been robbed. One of the suspects (*) saw it, and started the tale.")
   app
 }
@@ -42,8 +42,8 @@ pub fn App.speaking(self) -> Place? {
 
 // What the line would do if it were entered now.
 pub fn App.preview(self) -> Text {
-  typed = command.parse(@game.case.wall, @typed) catch _ { return "" }
-  speech.spelled_out(@game.case.wall, typed)
+  typed = command.parse(@game.wall(), @typed) catch _ { return "" }
+  speech.spelled_out(@game.wall(), typed)
 }
 
 // Returns none for a line that isn't understood.
@@ -64,7 +64,7 @@ spec fn is_free(game: Game, typed: Command?) -> Bool {
 }
 
 pub fn App.enter_line(edit self) {
-  spec meant = understood((old @game).case.wall, old @typed)
+  spec meant = understood((old @game).wall(), old @typed)
 
   // A slip costs nothing. The game holds the count, the tries, the notebook and the stars.
   claim if is_free(old @game, meant) or (old @game).is_over() { identical(@game, old @game) }
@@ -74,12 +74,12 @@ pub fn App.enter_line(edit self) {
     or (@game.questions_asked == old @game.questions_asked and @game.notebook == old @game.notebook)
   claim meant is some(:accuse(_)) or @game.accusations == old @game.accusations
   claim meant is some(:hint) or @game.has_had_hint == old @game.has_had_hint
-  claim @game.par == old @game.par and identical(@game.case, old @game.case)
+  claim @game.has_same_case(old @game)
 
   line = replace(edit @typed, "")
   if line.is_blank() or @game.is_over() { return }
   @history.push(line)
-  typed = command.parse(@game.case.wall, line) catch unclear { return @narrate(unclear.message) }
+  typed = command.parse(@game.wall(), line) catch unclear { return @narrate(unclear.message) }
   match typed {
     :ask(place, topics) => {
       @echo(typed)
@@ -97,11 +97,11 @@ pub fn App.enter_line(edit self) {
 }
 
 fn App.echo(edit self, typed: Command) {
-  @dialogue.push(Line { speaker: :player, text: speech.spelled_out(@game.case.wall, typed) })
+  @dialogue.push(Line { speaker: :player, text: speech.spelled_out(@game.wall(), typed) })
 }
 
 fn App.ask(edit self, place: Place, topics: [Topic]) {
-  wall = copy @game.case.wall
+  wall = copy @game.wall()
   had_heard_enough = @game.has_heard_enough
   var sentences = List<Text>()
 
@@ -140,7 +140,7 @@ fn App.pencil_in(edit self, clue: Clue) {
 fn App.hint(edit self) {
   hint = @game.hint()
   if hint is :cleared(clue) { @pencil_in(clue) }
-  @narrate(speech.advice(@game.case.wall, hint))
+  @narrate(speech.advice(@game.wall(), hint))
 }
 
 // The pencil marks that no reply has overwritten.
@@ -154,13 +154,13 @@ fn App.accuse(edit self, guess: Solution) {
 
   claim (old @game).uses_a_try(guess) or identical(@game, old @game)
 
-  wall = copy @game.case.wall
+  wall = copy @game.wall()
   verdict = @game.accuse(guess)
   left = "{(max_accusations - @game.accusations.size).with_noun("accusation", "accusations")} left."
-  truth = speech.account(wall, @game.case.rumor.solution)
   @narrate(match verdict {
-    :right => "Solved! {truth}"
-    _ if @game.is_over() => "The masks fall silent. In truth, {truth}"
+    :right => "Solved! {speech.account(wall, guess)}"
+    _ if @game.solution_on_show() is some(truth) =>
+      "The masks fall silent. In truth, {speech.account(wall, truth)}"
     :contradicted => "No, and your own notebook rules that out. {left}"
     :wrong => "No, that isn't how it was. {left}"
     :not_a_suspect => "{wall.name(guess.witness)} isn't a suspect (*), so it only heard the story."

@@ -1,3 +1,4 @@
+import ./deal { deal }
 import ./game { Award }
 import ./player { Move, enter, random_moves }
 import ./samples { cat, king, pig, sample_case, sample_wall }

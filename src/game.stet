@@ -1,13 +1,15 @@
-// One case in play: the questions, the notebook and the accusations.
+// One case in play: the questions, the notebook and the accusations. It keeps the rumor to itself,
+// so the interface can learn about it only from what's public here.
 import ./case { Case }
+import ./deal { Level, deal }
 import ./deduce { fits, rules_out, settles }
 import ./rumor { Clue, Rumor, Solution }
-import ./wall { Place, Question, topics }
+import ./wall { Place, Question, Wall, topics }
 
 pub const max_accusations = 3
 
 pub type Game {
-  pub readonly case: Case,
+  case: Case,
   // How many questions a careful player should need.
   pub readonly par: Size,
   // The replies so far, in the order that they were given.
@@ -34,6 +36,14 @@ pub fn Game.new(take case: Case) -> Game {
   // This is halfway from what hindsight needs to asking everything, so it can always be met.
   par = (case.missing_clues([]).size + case.wall.available_questions().size) / 2
   Game { case, par }
+}
+
+pub fn Game.dealt(level: Level, number: Int) -> Game { Game.new(deal(level, number)) }
+
+pub fn Game.wall(self) -> read Wall { @case.wall }
+
+pub spec fn Game.has_same_case(self, other: Game) -> Bool {
+  identical(@case, other.case) and @par == other.par
 }
 
 pub fn Game.is_solved(self) -> Bool { @accusations.has(@case.rumor.solution) }
@@ -65,6 +75,10 @@ pub fn Game.clues_on_show(self) -> List<Clue> {
   }
 
   clues
+}
+
+pub fn Game.solution_on_show(self) -> Solution? {
+  if @is_over() { @case.rumor.solution } else { none }
 }
 
 pub fn Game.noted(self, question: Question) -> Clue? {

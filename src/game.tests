@@ -1,4 +1,3 @@
-import ./deal { Level, deal }
 import ./model { fitting_solutions }
 import ./samples { bat, cat, fox, king, owl, sample_case, truth }
 import ./story { Story }

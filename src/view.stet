@@ -73,7 +73,7 @@ fn title_bar(app: App) {
 }
 
 fn board(app: App) {
-  wall = app.game.case.wall
+  wall = app.game.wall()
   clues = app.game.clues_on_show()
   pencil = app.pencil_on_show()
   height = max(wall_view.height(wall), notebook_view.min_height(wall))
@@ -117,7 +117,7 @@ fn line_runs(app: App, line: Line) -> List<Run> {
     :player => [Run { text: "You: {line.text}", style: faint }]
     :narrator => [Run { text: line.text, style: Style { color: :yellow } }]
     :mask(place) => [
-      Run { text: "{app.game.case.wall.name(place)}: ", style: strong },
+      Run { text: "{app.game.wall().name(place)}: ", style: strong },
       Run { text: line.text },
     ]
   }
@@ -131,7 +131,7 @@ fn prompt(edit app: App) {
   })
 
   if ui.is_pressed(:escape) { app.typed.clear() }
-  example = app.game.case.wall.masks[0].face.name
+  example = app.game.wall().masks[0].face.name
   vocabulary(
     "Ask a mask:",
     "thief  loot  hour  all  who",
