@@ -1,6 +1,7 @@
 # Notes
 
 ## Open questions about the spec
+- **May par be shown before the case is over?** It's worked out from the hidden rumor, and on some walls an unusual par points to the eyewitness, which breaks rule 7. So until the end the title shows only a floor that comes from the wall, as in `par 10+`. To show par from the start, change `Game.par_on_show`, and make par an exception to rule 7 and its checks.
 - **What does the eyewitness say when it's asked who told it?** If it owned up, following the tellers back would solve every case. So a few masks in each case are *suspects*, which won't name a teller, and the eyewitness is one of them. Most masks also keep quiet about a detail. The questions that are left are the spec's "available questions", and the screen shows which they are.
 - **What's a candidate?** An eyewitness and an event, with any route by which the story could have spread. The player needn't name the route, so a case may leave part of it open.
 - **Are the habits secret?** No. Each is shown under its mask.
@@ -14,14 +15,14 @@
 4. **The game doesn't mislead me.** When it says that I've heard enough, only one answer fits my notebook. It never says that my notebook rules out an answer that fits it.
 5. **The right answer wins, and no other does.**
 6. **A slip costs me nothing.** A line that isn't understood, a question that's refused and one that I've already asked aren't counted.
-7. **Nothing is given away.** Until the case is over, the screen shows no more of it than I've asked for.
+7. **Nothing is given away.** Until the case is over, the screen shows no more of it than I've asked for. An accusation asks whether it's right, and a hint asks for what a hint gives (see below). "Heard enough" and "your own notebook rules that out" are no exceptions, since they follow from the wall and my notebook alone.
 
 ## Other rules that a player would notice
 - A line that asks about several details counts a question for each new one. A blurted detail is free.
 - Accusing a mask that isn't a suspect, or repeating an accusation, doesn't use up a try.
 - A wrong accusation is told only whether the notebook already ruled it out, and not which part was wrong.
 - "Heard enough" and "your own notebook rules that out" err on the side of silence, so a sharp player may know the answer before the game says so.
-- Par is halfway between a set of questions that would do in hindsight and all of the available ones.
+- Par is halfway between a set of questions that would do in hindsight and all of the available ones. The floor that's shown during play is half of the available ones.
 - A hint suggests a question until the notebook settles the case. Then each one clears a suspect and pencils in its teller, and the last names the eyewitness. None gives the event.
 - In the notebook, a mask that's more than six tellers down a chain starts again at the margin and names its teller, as in `Imp ←Owl`.
 - A reply hides a pencil mark on the same question, and the game never checks pencil marks.

@@ -23,7 +23,7 @@ The eyewitness tells the truth, and hides among the suspects (`*`), which won't 
 | `hint` | get a nudge |
 | `help`, `new`, `quit` | see the rules, choose another case, or leave |
 
-Words can be cut short, as in `f w`, and `Fox, who told you?` works too. Up brings back a line, and Esc clears it. You get a star for solving the case, one for staying within par, and one for being right the first time with no hints.
+Words can be cut short, as in `f w`, and `Fox, who told you?` works too. Up brings back a line, and Esc clears it. You get a star for solving the case, one for staying within par, and one for being right the first time with no hints. Par is revealed at the end. Until then, `par 10+` means that it's at least 10.
 
 ## What's proved
 - In every case, the eyewitness tells the true event, and every other mask tells what a neighbor that knew it earlier told it, changed only by its own habit.

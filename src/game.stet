@@ -10,8 +10,8 @@ pub const max_accusations = 3
 
 pub type Game {
   case: Case,
-  // How many questions a careful player should need.
-  pub readonly par: Size,
+  // How many questions a careful player should need. It depends on the rumor, so it's secret too.
+  par: Size,
   // The replies so far, in the order that they were given.
   pub readonly notebook: List<Clue> = [],
   pub readonly questions_asked: Size = 0,
@@ -29,9 +29,14 @@ pub type Game {
       rumor.solution == @case.rumor.solution
     }
   }
+  claim lowest_par(@case.wall) <= @par
+
+// No case on this wall has a lower par.
+fn lowest_par(wall: Wall) -> Int { wall.available_questions().size / 2 }
 
 pub fn Game.new(take case: Case) -> Game {
   claim result.notebook.is_empty() and result.accusations.is_empty()
+  claim result.questions_asked == 0 and not result.has_had_hint
 
   // This is halfway from what hindsight needs to asking everything, so it can always be met.
   par = (case.missing_clues([]).size + case.wall.available_questions().size) / 2
@@ -79,6 +84,15 @@ pub fn Game.clues_on_show(self) -> List<Clue> {
 
 pub fn Game.solution_on_show(self) -> Solution? {
   if @is_over() { @case.rumor.solution } else { none }
+}
+
+pub type Par = at_least(Int) | exactly(Int)
+
+pub fn Game.par_on_show(self) -> Par {
+  // A player who keeps to the number that's shown is within par.
+  claim if result is :at_least(count) { count <= @par } else { result == :exactly(@par) }
+
+  if @is_over() { :exactly(@par) } else { :at_least(lowest_par(@case.wall)) }
 }
 
 pub fn Game.noted(self, question: Question) -> Clue? {

@@ -60,6 +60,11 @@ fn case_page(edit app: App) {
 
 fn title_bar(app: App) {
   tries = max_accusations - app.game.accusations.size
+  par = match app.game.par_on_show() {
+    :at_least(count) => "{count}+"
+    :exactly(count) => "{count}"
+  }
+
   ui.row(style: Style { reverse: true }, () => {
     ui.label(" GOSSIPING MASKS  ", style: strong)
     ui.label("{app.level.name} case {app.number}")
@@ -68,7 +73,7 @@ fn title_bar(app: App) {
       ui.label(" heard enough ", style: Style { color: :green, bold: true })
     }
 
-    ui.label(" asked {app.game.questions_asked}, par {app.game.par}  tries {tries} ")
+    ui.label(" asked {app.game.questions_asked}, par {par}  tries {tries} ")
   })
 }
 

@@ -1,4 +1,4 @@
-import random
+import random { Rng }
 import ./case { Case }
 import ./deal { deal }
 import ./game { Game }
@@ -7,6 +7,7 @@ import ./reader { read_notebook, read_speeches, read_wall }
 import ./rumor { Clue, Solution, spread }
 import ./samples { cat, fox, king, sample_case, sample_wall }
 import ./story { Detail, Story }
+import ./wall { Place, Question, Topic }
 
 fn sample_app() -> App {
   App { level: :easy, number: 1, game: Game.new(sample_case()) }
@@ -79,6 +80,12 @@ test "the title says when the player has heard enough" {
   expect not screen_after("f a\r").contains("heard enough")
   everything = "f a\rk a\ro a\rp a\rc a\rb a\rk w\ro w\rp w\r"
   expect screen_after(everything).lines()[0].contains("heard enough")
+}
+
+test "the title gives a floor for par, and par itself once the case is over" {
+  expect screen_after("k w\r").contains("asked 1, par 7+  tries 3")
+  expect screen_after("k w\ra f ch p no\r")
+    .contains("asked 1, par {sample_app().game.par}  tries 2")
 }
 
 test "a finished case shows its stars" {
@@ -186,4 +193,104 @@ test "even the longest chains can be followed" {
   (level, number) = each((Level.medium, 50), (:hard, 5), (:hard, 493), (:hard, 1063))
   expect deal(level, number).rumor.accounts.any(account => account.turn >= 7)
   expect_whole_rumor_at_end(level, number)
+}
+
+// Draws one detail afresh, and half of the time the eyewitness too.
+fn near_miss(case: Case, edit rng: Rng) -> Solution {
+  var guess = case.rumor.solution
+  match rng.below(3) {
+    0 => guess.event.thief = rng.below(5) + 1
+    1 => guess.event.loot = rng.below(5) + 1
+    else => guess.event.hour = rng.below(5) + 1
+  }
+
+  if rng.below(2) == 0 { return guess }
+  loop {
+    guess.witness = rng.below(case.wall.masks.size)
+    if case.wall.masks[guess.witness].is_suspect { return guess }
+  }
+}
+
+// Returns two cases on one dealt wall. Their solutions differ only a little, so many replies agree.
+fn twin_cases(level: Level, edit rng: Rng) -> (Case, Case) {
+  loop {
+    case = deal(level, rng.below(100_000))
+    rumor = spread(case.wall, near_miss(case, edit rng), edit rng)
+    if rumor.solution != case.rumor.solution and Case.if_fair(case.wall, rumor) is some(twin) {
+      return (case, twin)
+    }
+  }
+}
+
+fn replies_differ(case: Case, twin: Case, place: Place, take topics: List<Topic>) -> Bool {
+  habit = case.wall.masks[place].habit
+  if habit.quirk is :repeats { topics.push(:detail(habit.detail)) }
+  topics.any(
+    topic => case.rumor.answer(Question { place, topic })
+      != twin.rumor.answer(Question { place, topic })
+  )
+}
+
+// Whether the move asks for something that isn't the same in both cases.
+fn tells_apart(case: Case, twin: Case, move: Move, tries_used: Size) -> Bool {
+  match move {
+    :ask(place, topics) => replies_differ(
+      case,
+      twin,
+      place,
+      topics.filter(topic => case.wall.masks[place].answers(topic)),
+    )
+    :ask_all(place) => replies_differ(
+      case,
+      twin,
+      place,
+      case.wall.masks[place].speaks_of.map(it => Topic.detail(it)),
+    )
+    :accuse(guess) =>
+      guess == case.rumor.solution or guess == twin.rumor.solution or tries_used == 2
+    :hint => true
+    else => false
+  }
+}
+
+type Sitting { app: App, session: ui.Session }
+
+fn Sitting.new(case: Case) -> Sitting {
+  Sitting {
+    app: App { level: :easy, number: 1, game: Game.new(case) },
+    session: ui.Session.new((80, 24)),
+  }
+}
+
+fn Sitting.press(edit self, keys: Str) -> tui.Frame {
+  @session.send_keys(keys)
+  @session.render((edit provider) => with ui.View = edit provider { show(edit @app) })
+}
+
+const erase_line = "\x15"
+
+// Every line is typed, so that its preview shows, even if it's then erased instead of entered.
+test "two cases look the same, colors and all, until the player asks what tells them apart" (
+  level: Level,
+  seed: Int,
+) {
+  set_time_limit(120s)
+  var rng = random.new(seed)
+  (case, twin) = twin_cases(level, edit rng)
+  var one = Sitting(case), other = Sitting(twin)
+  moves = [Move.accuse(near_miss(case, edit rng))]
+    + random_moves(case.wall, seed)
+    + [:accuse(case.rumor.solution), :hint]
+  for move in moves {
+    is_held_back = tells_apart(case, twin, move, one.app.game.accusations.size)
+    var presses: List<Text> = [move.line(case.wall), if is_held_back { erase_line } else { "\r" }]
+    if move is :help { presses.push("\r") }
+    for keys in presses {
+      (seen, twin_seen) = (one.press(keys), other.press(keys))
+      expect seen.text() == twin_seen.text()
+      expect seen.runs() == twin_seen.runs() and seen.cursor == twin_seen.cursor
+    }
+
+    expect one.app.typed.is_empty() and not one.app.game.is_over()
+  }
 }
