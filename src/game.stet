@@ -1,9 +1,12 @@
 // One case in play: the questions, the notebook and the accusations. It keeps the rumor to itself,
 // so the interface can learn about it only from what's public here.
+part secrecy
+
 import ./case { Case }
 import ./deal { Level, deal }
 import ./deduce { fits, rules_out, settles }
 import ./rumor { Clue, Rumor, Solution }
+import ./story { Habit }
 import ./wall { Place, Question, Wall, topics }
 
 pub const max_accusations = 3
@@ -125,7 +128,10 @@ pub fn Game.ask(edit self, question: Question) -> Answer {
       and @questions_asked == old @questions_asked + 1
       and match blurted {
         none => @notebook == old @notebook + [clue]
-        some(extra) => @notebook == old @notebook + [clue, extra] and extra.place == question.place
+        some(extra) => @notebook == old @notebook + [clue, extra]
+          and extra.place == question.place
+          and extra.reply is :heard(detail, _)
+          and @case.wall.masks[extra.place].habit == Habit { quirk: :repeats, detail }
       }
   }
 
