@@ -64,17 +64,27 @@ spec fn is_free(game: Game, typed: Command?) -> Bool {
 }
 
 pub fn App.enter_line(edit self) {
-  spec meant = understood((old @game).wall(), old @typed)
+  spec before = old @game
 
   // A slip costs nothing. The game holds the count, the tries, the notebook and the stars.
-  claim if is_free(old @game, meant) or (old @game).is_over() { identical(@game, old @game) }
+  claim if understood(before.wall(), old @typed) returns meant {
+    if is_free(before, meant) or before.is_over() { identical(@game, before) }
+  }
 
   // Any other line costs only what it asks for.
-  claim meant is some(:ask(_, _))
-    or (@game.questions_asked == old @game.questions_asked and @game.notebook == old @game.notebook)
-  claim meant is some(:accuse(_)) or @game.accusations == old @game.accusations
-  claim meant is some(:hint) or @game.has_had_hint == old @game.has_had_hint
-  claim @game.has_same_case(old @game)
+  claim if understood(before.wall(), old @typed) returns meant {
+    (meant is some(:ask(_, _)) or @game.notebook == before.notebook)
+      and (meant is some(:accuse(_)) or @game.accusations == before.accusations)
+      and (meant is some(:hint) or @game.has_had_hint == before.has_had_hint)
+  }
+
+  // However a line is read, it loses no clue, takes one try at most, and is never charged a
+  // question without a new clue to show for it.
+  claim @game.has_same_case(before) and before.notebook.is_prefix_of(@game.notebook)
+  claim @game.accusations.size <= before.accusations.size + 1
+  claim 0
+    <= @game.questions_asked - before.questions_asked
+    <= @game.notebook.size - before.notebook.size
 
   line = replace(edit @typed, "")
   if line.is_blank() or @game.is_over() { return }
@@ -152,7 +162,11 @@ pub fn App.pencil_on_show(self) -> List<Clue> {
 fn App.accuse(edit self, guess: Solution) {
   proved require not @game.is_over()
 
-  claim (old @game).uses_a_try(guess) or identical(@game, old @game)
+  claim if (old @game).uses_a_try(guess) {
+    @game.accusations == old @game.accusations + [guess]
+  } else {
+    identical(@game, old @game)
+  }
 
   wall = copy @game.wall()
   verdict = @game.accuse(guess)

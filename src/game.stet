@@ -32,7 +32,7 @@ pub type Game {
       rumor.solution == @case.rumor.solution
     }
   }
-  claim lowest_par(@case.wall) <= @par
+  claim if lowest_par(@case.wall) returns floor { floor <= @par }
 
 // No case on this wall has a lower par.
 fn lowest_par(wall: Wall) -> Int { wall.available_questions().size / 2 }
