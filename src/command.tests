@@ -76,3 +76,8 @@ test "a question about one detail isn't taken for one about all" {
   expect parsed("fox, what time was it?") == :ask(fox, [:detail(:hour)])
   expect parsed("fox, what did it take?") == :ask(fox, [:detail(:loot)])
 }
+
+test "hint, new and quit aren't taken from a part of the word" {
+  expect complaint(each("hi", "hin", "ne", "qu", "qui")).ends_with("isn't a word that fits here.")
+  expect parsed("h") is :rules
+}

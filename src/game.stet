@@ -203,7 +203,9 @@ pub type Hint =
 pub fn Game.hint(edit self) -> Hint {
   claim identical(self, Game { ..old self, has_had_hint: true, cleared: @cleared })
   claim if result is :cleared(clue) {
-    @case.rumor.gives(clue) and clue.place != @case.rumor.solution.witness
+    @case.rumor.gives(clue)
+      and clue.place != @case.rumor.solution.witness
+      and clue.reply is :told_by(_)
   }
 
   claim if result is :work_back(place) { place == @case.rumor.solution.witness }

@@ -161,6 +161,7 @@ test "the screen says just what the notebook holds, after every move" (
     if app.game.is_over() { break }
     spoken.add_all(read_speeches(wall, screen))
     expect spoken == Set.of(app.game.notebook)
+    expect screen.contains("heard enough") == app.game.has_heard_enough
     expect read_notebook(wall, screen) == spoken
     expect read_wall(wall, screen) == spoken.filter(clue => clue.reply is not :heard(_, _))
   }
