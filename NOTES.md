@@ -6,7 +6,7 @@
 - **What's a candidate?** An eyewitness and an event, with any route by which the story could have spread. The player needn't name the route, so a case may leave part of it open.
 - **Are the habits secret?** No. Each is shown under its mask.
 - **Does a mask's own habit color its reply?** Yes: it tells the player what it tells its neighbors. The eyewitness tells what it saw, whatever its habit.
-- **What is it to repeat one kind of detail?** The mask changes nothing, and blurts that detail out whatever it's asked.
+- **What is it to repeat one kind of detail?** The mask changes nothing, and blurts that detail out with the first answer that it gives. A refusal blurts nothing.
 
 ## Rules that must always hold
 1. **No mask makes things up.** The eyewitness tells the true event. Every other mask tells what one neighbor told it, changed only by its own habit, and every chain of tellers goes back to the eyewitness.

@@ -26,17 +26,31 @@ The eyewitness tells the truth, and hides among the suspects (`*`), which won't 
 Words can be cut short, as in `f w`, and `Fox, who told you?` works too. Up brings back a line, and Esc clears it. You get a star for solving the case, one for staying within par, and one for being right the first time with no hints. Par is revealed at the end. Until then, `par 10+` means that it's at least 10.
 
 ## What's proved
+The proofs are about calls that return. They don't rule out a panic or a hang.
+
 - In every case, the eyewitness tells the true event, and every other mask tells what a neighbor that knew it earlier told it, changed only by its own habit.
-- No other eyewitness or event, by any route, gives the same replies to the available questions. That's checked on every deal, and the check is proved never to pass a case that breaks it.
-- The notebook holds only true replies to available questions. A new question adds its reply and loses none, and a refused or repeated one changes nothing.
+- The notebook, as a list of clues, holds only true replies to available questions. A new question adds its reply, and at most the detail that the mask repeats. No typed line loses a clue. The proof stops before the clues are worded or drawn.
 - When the game decides that you've heard enough, only one answer fits the rules and your notebook. When it decides that your notebook rules out an accusation, it does.
 - An accusation wins just when it's the solution.
-- Until the case is over, the clues that the game hands to the screen are just those in your notebook.
-- A hint never clears the eyewitness, or names the wrong one.
+- A line leaves your count, tries, notebook and stars alone unless it's read as a new question that the mask will answer, a new accusation of a suspect, or `hint`. No line takes more than one try, or counts more questions than it adds clues. That a line is read as you meant it is only tested.
+- Until the case is over, the game tells the interface nothing but what follows from the wall, your moves and the replies that you got. That includes "heard enough", the floor for par, and the verdict on a wrong accusation. The proof leaves out hints, which are chosen by looking at the rumor, and stops before the screen.
+- A hint never clears the eyewitness or names the wrong one, and the only reply that it lets slip is who told a mask.
+
+## What's checked on every deal
+The dealer draws again until a case passes two checks. Each is proved never to pass a case that breaks its rule.
+
+- No other eyewitness or event, by any route, gives the same replies to the available questions.
+- Each detail is told wrong by some mask that will talk about it.
 
 ## What's only tested
-- That the dealer finds a case. That's tried for every eyewitness and event at each level. Dealt cases are also compared with a separate model, which tries every route.
+These use dealt cases of all three levels:
+
+- That the masks' words, the notebook's cells and branches and the wall's arrows say just what the list of clues does. They're read back off an 80 by 24 screen after each move of a generated game, and the drawings again once a case is solved.
+- That the screen gives nothing away. Two cases on one wall have to look the same, colors and previews included, while the player avoids hints and whatever tells them apart. The compiler also keeps the interface from reading the rumor.
+- That each line costs exactly what it should, and that the stars follow, by a separate model.
+- That the dealer finds a case, for every eyewitness and event, and that the wall is as its level says. Dealt cases are also compared with a model that tries every route.
 - That asking everything brings "heard enough", that par can be met, and that hints lead there.
-- Reading what you type, the wording of replies, pencil marks, stars and all that's drawn, including that the screen gives nothing away.
+
+Shortened words, whole sentences, pencil marks, the wording of hints and verdicts, and the other keys are tested on fixed examples.
 
 NOTES.md has the decisions that the spec left open.
