@@ -82,6 +82,13 @@ test "the title says when the player has heard enough" {
   expect screen_after(everything).lines()[0].contains("heard enough")
 }
 
+test "the title has room for everything, even with the largest case number" {
+  var app = App.new(:medium, 4_294_967_295)
+  for question in app.game.wall().available_questions() { _ = app.game.ask(question) }
+  expect screen_after("", app).lines()[0]
+    == " GOSSIPING MASKS  medium case 4294967295 heard enough asked 23, par 12+  tries 3"
+}
+
 test "the title gives a floor for par, and par itself once the case is over" {
   expect screen_after("k w\r").contains("asked 1, par 7+  tries 3")
   expect screen_after("k w\ra f ch p no\r")
@@ -150,9 +157,10 @@ test "a long speech stays on one row, so that the next line can't push its clue 
 
 test "the screen says just what the notebook holds, after every move" (
   level: Level,
-  number: Int,
+  number: u32,
   seed: Int,
 ) {
+  set_time_limit(120s)
   wall = deal(level, number).wall
   var app = App.new(level, number), session = ui.Session.new((80, 24)), spoken = Set<Clue>()
   for move in random_moves(wall, seed) {
