@@ -81,3 +81,14 @@ test "hint, new and quit aren't taken from a part of the word" {
   expect complaint(each("hi", "hin", "ne", "qu", "qui")).ends_with("isn't a word that fits here.")
   expect parsed("h") is :rules
 }
+
+test "a sentence asks only its question, whatever else it mentions" {
+  (line, topic) = each(
+    ("Fox, what did the thief take?", Topic.detail(:loot)),
+    ("Fox, when did the thief take the loot?", :detail(:hour)),
+    ("Fox, when was it taken?", :detail(:hour)),
+    ("Fox, who did it?", :detail(:thief)),
+    ("Fox, who told you about the loot?", :teller),
+  )
+  expect parsed(line) == :ask(fox, [topic])
+}
