@@ -92,3 +92,74 @@ test "a sentence asks only its question, whatever else it mentions" {
   )
   expect parsed(line) == :ask(fox, [topic])
 }
+
+const takings = [("take", "taken"), ("steal", "stolen")]
+
+// Returns English questions, each with what it asks of a mask that talks about loot and hour. One
+// that no mask could answer asks nothing. They call the mask `you`.
+fn english_questions(you: Str) -> List<(Text, List<Topic>)> {
+  var questions = List<(Text, List<Topic>)>()
+  (thief, loot, hour) = (Topic.detail(:thief), Topic.detail(:loot), Topic.detail(:hour))
+  for (take_it, taken) in takings {
+    for (robber, goods) in [("it", "it"), ("the thief", "it"), ("the thief", "the loot")] {
+      questions.push(("who did {take_it} {goods}", [thief]))
+      questions.push(("what thief did {take_it} {goods}", [thief]))
+      questions.push(("what did {robber} {take_it}", [loot]))
+      questions.push(("what loot was {taken}", [loot]))
+      questions.push(("who saw {robber} {take_it} {goods}", []))
+      questions.push(("did {you} {take_it} {goods}", []))
+      for when in ["when", "what time", "at what hour"] {
+        questions.push(("{when} did {robber} {take_it} {goods}", [hour]))
+        questions.push(("{when} was {goods} {taken}", [hour]))
+        questions.push(("what was {taken} and {when}", [loot, hour]))
+        questions.push(("who was the thief and {when} did it happen", [thief, hour]))
+        questions.push(("{when} did {you} hear about {goods}", []))
+        questions.push(("{when} was {you} told", []))
+      }
+    }
+  }
+
+  subjects: List<(Str, List<Topic>)> = [
+    ("", [loot, hour]),
+    (" about it", [loot, hour]),
+    (" about the thief", [thief]),
+    (" about the time", [hour]),
+    (" about the loot and the thief", [loot, thief]),
+  ]
+
+  for (about, details) in subjects {
+    for asking in ["what did {you} hear", "what was {you} told", "tell me all"] {
+      questions.push((asking + about, details))
+    }
+
+    questions.push(("who told {you}{about}", [:teller]))
+    for asking in ["who did {you} tell", "tell me who {you} told", "who heard {you}"] {
+      questions.push((asking + about, []))
+    }
+  }
+
+  questions + [("who did it", [thief]), ("who saw it", []), ("was {you} the thief", [])]
+}
+
+// Returns no topics for a line that isn't understood, which is free.
+fn asked_of_fox(line: Str) -> List<Topic> {
+  command = parsed(line) catch _ { return [] }
+  if command is :ask(place, topics) and place == fox { topics } else { panic("it's misread") }
+}
+
+test "a sentence is read as it's meant, or not at all" {
+  (before, you, after) =
+    each(("Fox, ", "you", "?"), ("", "you", ", Fox?"), ("ask Fox ", "it", ""), ("", "Fox", "?"))
+  for (question, meant) in english_questions(you) {
+    line = before + question + after
+    asked = asked_of_fox(line)
+    if not asked.is_empty() { expect (line, asked) == (line, meant) }
+  }
+}
+
+test "a list of topics is asked in full, or not at all" {
+  words = [each("thief", "loot", "hour", "who", "all"), each("thief", "loot", "hour", "who", "all")]
+  meant = words.flat_map(word => asked_of_fox("fox {word}"))
+  asked = asked_of_fox("fox {words.join(" and ")}")
+  expect asked.is_empty() or Set.of(asked) == Set.of(meant)
+}
