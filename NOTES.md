@@ -18,7 +18,8 @@
 7. **Nothing is given away.** Until the case is over, the screen shows no more of it than I've asked for. An accusation asks whether it's right, and a hint asks for what a hint gives (see below). "Heard enough" and "your own notebook rules that out" are no exceptions, since they follow from the wall and my notebook alone.
 
 ## Other rules that a player would notice
-- A line that asks about several details counts a question for each new one. A blurted detail is free.
+- A line that asks about several details counts a question for each new one. A blurted detail is free. Who told a mask has to be asked on a line of its own.
+- Only common ways of putting a question are understood. Any other sentence is refused, for free, and never guessed at. A detail that's only mentioned, like the thief in "what did the thief take?", isn't asked about.
 - Accusing a mask that isn't a suspect, or repeating an accusation, doesn't use up a try.
 - A wrong accusation is told only whether the notebook already ruled it out, and not which part was wrong.
 - "Heard enough" and "your own notebook rules that out" err on the side of silence, so a sharp player may know the answer before the game says so.

@@ -1,8 +1,8 @@
-// Reads the line that the player has typed. A word can be cut short, and small words such as "the"
-// are skipped, so "f l" and "What did Fox hear about the loot?" are the same question.
+// Reads the line that the player has typed. A word can be cut short, and some sentences are known,
+// so "f l" and "What did Fox hear about the loot?" are the same question.
 import ./rumor { Clue, Reply, Solution }
 import ./story { Detail, Rank, Story }
-import ./wall { Place, Topic, Wall }
+import ./wall { Mask, Place, Topic, Wall }
 
 pub type Command = ask(Place, List<Topic>) | accuse(Solution) | note(Clue) | hint | rules | quit
 
@@ -23,7 +23,7 @@ type Meaning = mask(Place) | topic(Topic) | whole_story | value(Detail, Rank)
 
 data Word { text: Text, meaning: Meaning }
 
-// A detail's name is one of these only where it isn't the topic, as in "accuse fox thief child".
+// An accusation or a note skips these, as in "accuse fox thief child".
 const small_words = [
   "a", "about", "an", "and", "ask", "at", "did", "happen", "hour", "it", "loot", "me", "saw",
   "tell", "the", "thief", "was", "you",
@@ -39,14 +39,44 @@ table usual_word(word: Str) -> Str {
   else                                     => word
 }
 
+// The ways to ask a question in a sentence, as `simplify` leaves them. Others are refused and not
+// guessed at, since a sentence can mention a detail that it doesn't ask about, and a wrong guess
+// would cost the player a question.
+table sentence_meaning(sentence: Str) -> Meaning? {
+  "who" or "told" or "who told"                => :topic(:teller)
+  "who told you" or "who told it"              => :topic(:teller)
+  "all" or "what" or "hear" or "heard"         => :whole_story
+  "what did you hear" or "what did it hear"    => :whole_story
+  "what was you told" or "what did happen"     => :whole_story
+  "who thief" or "who was thief"               => :topic(:detail(:thief))
+  "what thief" or "what was thief"             => :topic(:detail(:thief))
+  "who was it" or "who did it"                 => :topic(:detail(:thief))
+  "take" or "taken"                            => :topic(:detail(:loot))
+  "what loot" or "what was loot"               => :topic(:detail(:loot))
+  "what was taken" or "what loot was taken"    => :topic(:detail(:loot))
+  "what did it take" or "what did thief take"  => :topic(:detail(:loot))
+  "when" or "what was hour"                    => :topic(:detail(:hour))
+  "when was it" or "when did it happen"        => :topic(:detail(:hour))
+  "when was it taken" or "when was loot taken" => :topic(:detail(:hour))
+  "when did thief take it"                     => :topic(:detail(:hour))
+  "when did thief take loot"                   => :topic(:detail(:hour))
+  else                                         => none
+}
+
+// The words of those sentences that aren't topics. They can't be cut short.
+const sentence_words = [
+  "about", "and", "ask", "at", "did", "happen", "hear", "heard", "it", "me", "steal", "stolen",
+  "take", "taken", "tell", "the", "time", "told", "was", "what", "when", "you",
+]
+
 pub fn parse(wall: Wall, line: Str) -> Command {
   plain = line.lower_ascii().replace(",", " ").replace("?", " ").replace(".", " ").replace("!", " ")
-  words = plain.words().map(word => usual_word(word))
+  words = plain.words().list()
   first = words.first() else fail Unclear { message: "Name a mask and a topic." }
   verb = Verb.all.first_where(it => it.name.starts_with(first) and first.size >= it.min_letters)
     else return parse_question(wall, words)
 
-  rest = words[1..]
+  rest = words[1..].map(word => usual_word(word))
   match verb {
     :accuse => parse_accusation(wall, rest)
     :note => parse_note(wall, rest)
@@ -62,24 +92,90 @@ fn alone(verb: Verb, rest: [Str], take command: Command) -> Command {
 }
 
 fn parse_question(wall: Wall, words: [Str]) -> Command {
-  meanings = look_up_all(words, mask_words(wall) + topic_words())
-  [place] = meanings.filter_map(it => if it is :mask(place) { some(place) } else { none })
-    else fail Unclear { message: "Name one mask and a topic." }
-
-  // "Who was the thief?" and "What hour?" only ask about the detail that they name.
-  var details = List<Topic>()
-  for meaning in meanings {
-    if meaning is :topic(:detail(detail)) { details.push_unique(:detail(detail)) }
+  vocabulary = mask_words(wall) + topic_words()
+  var places = List<Place>(), in_full = List<Text>()
+  for word in words {
+    match look_up(word, vocabulary, sentence_words) {
+      some(:mask(place)) => {
+        places.push(place)
+        in_full.push("MASK")
+      }
+      some(:topic(:detail(detail))) => in_full.push(detail.name)
+      some(:topic(:teller)) => in_full.push("who")
+      some(:whole_story) => in_full.push("all")
+      else => in_full.push(word)
+    }
   }
 
-  if not details.is_empty() { return :ask(place, details) }
-  if meanings.has(:topic(:teller)) { return :ask(place, [:teller]) }
-  if not meanings.has(:whole_story) {
-    fail Unclear { message: "Ask {wall.name(place)} what? Add thief, loot, hour, all or who." }
+  [place] = places else fail Unclear { message: "Name one mask and a topic." }
+  name = wall.name(place)
+  question = simplify(in_full)
+  if question.is_empty() {
+    fail Unclear { message: "Ask {name} what? Add thief, loot, hour, all or who." }
   }
 
-  spoken = Detail.all.filter(detail => wall.masks[place].speaks_of.has(detail))
-  :ask(place, spoken.map(detail => Topic.detail(detail)))
+  var topics = List<Topic>()
+  for clause in question.split_text(" and ") {
+    asked = read_clause(wall.masks[place], clause)
+      else fail Unclear { message: "{name} doesn't follow. Ask for thief, loot, hour, all or who." }
+    for topic in asked { topics.push_unique(topic) }
+  }
+
+  if topics.has(:teller) and topics.size > 1 {
+    fail Unclear { message: "Ask who told {name} on a line of its own." }
+  }
+
+  :ask(place, topics)
+}
+
+// Some words never change a question, and some are synonyms. These apply in order.
+const simpler_phrases = [
+  ("ask", ""),
+  ("tell me", ""),
+  ("the", ""),
+  ("about it", ""),
+  ("steal", "take"),
+  ("stolen", "taken"),
+  ("time", "hour"),
+  ("at what hour", "when"),
+  ("what hour", "when"),
+]
+
+// The mask's name is left out at either end, and is "you" anywhere else.
+fn simplify(words: [Text]) -> Text {
+  var text = " {words.join(" ")} "
+  for (phrase, simpler) in simpler_phrases {
+    text = text.replace(" {phrase} ", " {simpler} ").replace("  ", " ")
+  }
+
+  text.trim().trim_prefix("MASK").trim_suffix("MASK").replace("MASK", "you").trim()
+}
+
+// Reads a sentence, a list of details, or a sentence "about" such a list.
+fn read_clause(mask: Mask, clause: Str) -> List<Topic>? {
+  (sentence, about) = clause.cut_text("about ")
+  if about is some(details) {
+    topics = try listed_details(details)
+    if sentence.is_empty() { return topics }
+    return match sentence_meaning(sentence.trim()) {
+      some(:whole_story) => topics
+      some(:topic(:teller)) => [:teller]
+      else => none
+    }
+  }
+
+  match sentence_meaning(clause) {
+    some(:topic(topic)) => [topic]
+    some(:whole_story) =>
+      Detail.all.filter(detail => mask.speaks_of.has(detail)).map(detail => Topic.detail(detail))
+    else => listed_details(clause)
+  }
+}
+
+fn listed_details(text: Str) -> List<Topic>? {
+  var topics = List<Topic>()
+  for word in text.words() { topics.push(:detail(try Detail.from_name(word))) }
+  topics
 }
 
 fn parse_accusation(wall: Wall, words: [Str]) -> Command {
@@ -112,7 +208,8 @@ fn parse_note(wall: Wall, words: [Str]) -> Command {
 
 fn leading_mask(wall: Wall, words: [Str], if_missing: Str) -> (Place, [Str]) {
   first = words.first() else fail Unclear { message: if_missing }
-  some(:mask(place)) = look_up(first, mask_words(wall)) else fail Unclear { message: if_missing }
+  some(:mask(place)) = look_up(first, mask_words(wall), small_words)
+    else fail Unclear { message: if_missing }
   (place, words[1..])
 }
 
@@ -129,18 +226,18 @@ fn one_value(values: [Meaning], detail: Detail) -> Rank {
 fn look_up_all(words: [Str], vocabulary: [Word]) -> List<Meaning> {
   var meanings = List<Meaning>()
   for word in words {
-    if look_up(word, vocabulary) is some(meaning) { meanings.push(meaning) }
+    if look_up(word, vocabulary, small_words) is some(meaning) { meanings.push(meaning) }
   }
 
   meanings
 }
 
-// Returns none for a small word.
-fn look_up(typed: Str, vocabulary: [Word]) -> Meaning? {
+// Returns none for one of the other words.
+fn look_up(typed: Str, vocabulary: [Word], other_words: [Str]) -> Meaning? {
   matches = vocabulary.filter(word => word.text.starts_with(typed))
   match matches {
     [only] => only.meaning
-    [] if small_words.has(typed) => none
+    [] if other_words.has(typed) => none
     [] => fail Unclear { message: "\"{typed}\" isn't a word that fits here." }
     else => fail Unclear {
       message: "\"{typed}\" could be {matches.map(it => it.text).join(" or ")}.",

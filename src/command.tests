@@ -163,3 +163,9 @@ test "a list of topics is asked in full, or not at all" {
   asked = asked_of_fox("fox {words.join(" and ")}")
   expect asked.is_empty() or Set.of(asked) == Set.of(meant)
 }
+
+test "a question that can't be followed says what to ask instead" {
+  expect complaint(each("Fox, who did you tell?", "fox loot who"))
+    == "Fox doesn't follow. Ask for thief, loot, hour, all or who."
+  expect complaint("fox loot and who") == "Ask who told Fox on a line of its own."
+}
