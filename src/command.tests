@@ -169,3 +169,7 @@ test "a question that can't be followed says what to ask instead" {
     == "Fox doesn't follow. Ask for thief, loot, hour, all or who."
   expect complaint("fox loot and who") == "Ask who told Fox on a line of its own."
 }
+
+test "a complaint quotes the word as it was typed" {
+  expect complaint("note fox heard wig") == "\"heard\" isn't a word that fits here."
+}
