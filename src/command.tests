@@ -173,3 +173,13 @@ test "a question that can't be followed says what to ask instead" {
 test "a complaint quotes the word as it was typed" {
   expect complaint("note fox heard wig") == "\"heard\" isn't a word that fits here."
 }
+
+test "any word that a complaint quotes is in the line" {
+  start = each("", "fox ", "accuse ", "accuse fox ", "note ", "note fox ")
+  known = (value_words() + topic_words() + mask_words(sample_wall())).map(word => word.text)
+  others = (sentence_words[..] + small_words[..]).map(word => "{word}")
+  for word in known + others + ["teatime", "zebra", "b"] {
+    line = start + word
+    if complaint(line).split('"').get(1) is some(quoted) { expect line.words().has(quoted) }
+  }
+}
