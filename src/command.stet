@@ -26,18 +26,8 @@ data Word { text: Text, meaning: Meaning }
 // An accusation or a note skips these, as in "accuse fox thief child".
 const small_words = [
   "a", "about", "an", "and", "ask", "at", "did", "happen", "hour", "it", "loot", "me", "saw",
-  "tell", "the", "thief", "was", "you",
+  "steal", "stolen", "take", "taken", "tell", "the", "thief", "time", "was", "when", "you",
 ]
-
-// Other ways to say a word of the vocabulary. These can't be cut short.
-table usual_word(word: Str) -> Str {
-  "what" or "hear" or "heard"              => "all"
-  "told"                                   => "who"
-  "when" or "time"                         => "hour"
-  "take" or "taken" or "steal" or "stolen" => "loot"
-  "teatime"                                => "tea"
-  else                                     => word
-}
 
 // The ways to ask a question in a sentence, as `simplify` leaves them. Others are refused and not
 // guessed at, since a sentence can mention a detail that it doesn't ask about, and a wrong guess
@@ -76,7 +66,7 @@ pub fn parse(wall: Wall, line: Str) -> Command {
   verb = Verb.all.first_where(it => it.name.starts_with(first) and first.size >= it.min_letters)
     else return parse_question(wall, words)
 
-  rest = words[1..].map(word => usual_word(word))
+  rest = words[1..]
   match verb {
     :accuse => parse_accusation(wall, rest)
     :note => parse_note(wall, rest)
@@ -234,7 +224,8 @@ fn look_up_all(words: [Str], vocabulary: [Word]) -> List<Meaning> {
 
 // Returns none for one of the other words.
 fn look_up(typed: Str, vocabulary: [Word], other_words: [Str]) -> Meaning? {
-  matches = vocabulary.filter(word => word.text.starts_with(typed))
+  start = if typed == "teatime" { "tea" } else { typed }  // The masks say "at teatime".
+  matches = vocabulary.filter(word => word.text.starts_with(start))
   match matches {
     [only] => only.meaning
     [] if other_words.has(typed) => none

@@ -39,6 +39,10 @@ test "an accusation takes its details in any order" {
   expect parsed(line) == :accuse(truth)
 }
 
+test "the hour can be typed as the masks say it" {
+  expect parsed("note fox teatime") == :note(Clue { place: fox, reply: :heard(:hour, 3) })
+}
+
 test "every solution can be typed" (event: Story) {
   details = Detail.all.map(detail => detail.word(event.rank(detail))).join(" ")
   expect parsed("accuse king {details}") == :accuse(Solution { witness: king, event })
