@@ -113,6 +113,12 @@ test "a reply overwrites a pencil mark, and never the other way round" {
   expect not screen_after("note king owl\rk w\r").contains("⇠")
 }
 
+test "a penciled arrow shows beside one that points the other way" {
+  expect screen_after("k w\rnote fox king\r").contains("⇠")
+  both = screen_after("note cat king\rnote king cat\r")
+  expect both.contains("⇣") and both.contains("⇡")
+}
+
 test "the rules fit the screen, and the case is as it was afterward" {
   rules = screen_after("k w\rhelp\r")
   expect rules.contains("accuse fox child wig tea")
