@@ -73,8 +73,7 @@ pub fn read_notebook(wall: Wall, screen: Str) -> Set<Clue> {
   grid = Grid(screen)
   var clues = Set<Clue>(), listed = Set<Place>()
   for row in 2..2 + wall.masks.size {
-    var column = notebook_left
-    while grid.at(column, row) is ' ' | '│' | '├' | '└' { column += 1 }
+    column = name_column(grid, row)
     (tag, remark) = label_at(grid, column, row)
     place = tagged(wall, tag)
     if listed.has(place) { panic("{tag} has two rows") }
@@ -97,6 +96,12 @@ pub fn read_notebook(wall: Wall, screen: Str) -> Set<Clue> {
   clues
 }
 
+fn name_column(grid: Grid, row: Int) -> Int {
+  var column = notebook_left
+  while grid.at(column, row) is ' ' | '│' | '├' | '└' { column += 1 }
+  column
+}
+
 // Returns the name that starts here in the notebook's first column, and the remark after it.
 fn label_at(grid: Grid, column: Int, row: Int) -> (Text, Text) {
   label = grid.text(column, row, max(notebook_left + 12 - column, 0))
@@ -111,8 +116,10 @@ fn follow_branch(wall: Wall, grid: Grid, column: Int, from_row: Int) -> Place {
   tagged(wall, label_at(grid, column, row).0)
 }
 
+fn cell_column(detail: Detail) -> Int { notebook_left + 13 + 9 * Int(detail) }
+
 fn read_cell(grid: Grid, row: Int, mask: Mask, detail: Detail) -> Reply? {
-  column = notebook_left + 13 + 9 * Int(detail)
+  column = cell_column(detail)
   if grid.text(column, 1, 8) != detail.name { panic("the {detail.name} has the wrong heading") }
   habit = if mask.habit.detail == detail { legend(mask.habit.quirk) } else { ' ' }
   if grid.at(column - 1, row) != habit { panic("{mask.face.title}'s habit is noted wrongly") }
@@ -179,16 +186,16 @@ pub fn read_wall(wall: Wall, screen: Str) -> Set<Clue> {
     }
   }
 
+  clues.union(read_arrows(grid, spots, ['→', '←', '↓', '↑']))
+}
+
+// The arrows point right, left, down and up.
+fn read_arrows(grid: Grid, spots: [Spot], arrows: [Char; 4]) -> Set<Clue> {
+  var clues = Set<Clue>()
   for row in 0..grid.rows.size {
     for column in 0..notebook_left {
-      (right, down) = match grid.at(column, row) {
-        '→' => (1, 0)
-        '←' => (-1, 0)
-        '↓' => (0, 1)
-        '↑' => (0, -1)
-        else => continue
-      }
-
+      direction = arrows.find(grid.at(column, row)) else continue
+      (right, down) = [(1, 0), (-1, 0), (0, 1), (0, -1)][direction]
       teller = mask_toward(spots, column, row, -right, -down)
       clues.add(Clue {
         place: mask_toward(spots, column, row, right, down),
@@ -198,4 +205,20 @@ pub fn read_wall(wall: Wall, screen: Str) -> Set<Clue> {
   }
 
   clues
+}
+
+// Returns what's in pencil: the wall's dashed arrows, and the notebook's cells that have a tilde.
+pub fn read_pencil(wall: Wall, screen: Str) -> Set<Clue> {
+  grid = Grid(screen)
+  spots = List.filled_by(wall.masks.size, place => find_name(wall, grid, place))
+  var marks = read_arrows(grid, spots, ['⇢', '⇠', '⇣', '⇡'])
+  for row in 2..2 + wall.masks.size {
+    place = tagged(wall, label_at(grid, name_column(grid, row), row).0)
+    for detail in Detail.all {
+      cell = grid.text(cell_column(detail), row, 8)
+      if cell.cut('~') is (_, some(word)) { marks.add(Clue { place, reply: on_scale(detail, word) }) }
+    }
+  }
+
+  marks
 }

@@ -2,8 +2,8 @@ import random { Rng }
 import ./case { Case }
 import ./deal { deal }
 import ./game { Game }
-import ./player { Move, random_moves }
-import ./reader { read_notebook, read_speeches, read_wall }
+import ./player { Move, enter, random_moves }
+import ./reader { read_notebook, read_pencil, read_speeches, read_wall }
 import ./rumor { Clue, Solution, spread }
 import ./samples { cat, fox, king, sample_case, sample_wall }
 import ./story { Detail, Story }
@@ -179,6 +179,42 @@ test "the screen says just what the notebook holds, after every move" (
     expect read_notebook(wall, screen) == spoken
     expect read_wall(wall, screen) == spoken.filter(clue => clue.reply is not :heard(_, _))
   }
+}
+
+// Each mask has a mark for every question, and then some of those are asked.
+test "every pencil mark shows until its own question is answered" (
+  level: Level,
+  number: u32,
+  seed: Int,
+) {
+  set_time_limit(120s)
+  var app = App.new(level, number), rng = random.new(seed), marks = Set<Clue>()
+  wall = copy app.game.wall()
+  for place, mask in wall.masks {
+    neighbors =
+      List.filled_by(wall.masks.size, at => at).filter(at => wall.masks[at].is_beside(mask))
+    teller = rng.choice(neighbors) else panic("a mask has neighbors")
+    enter(edit app, Move.note_teller(place, teller).line(wall))
+    marks.add(Clue { place, reply: :told_by(teller) })
+    for detail in Detail.all {
+      rank = rng.below(5) + 1
+      enter(edit app, Move.note_detail(place, detail, rank).line(wall))
+      marks.add(Clue { place, reply: :heard(detail, rank) })
+    }
+  }
+
+  for question in wall.available_questions() {
+    if rng.below(2) == 0 {
+      enter(edit app, Move.ask(question.place, [question.topic]).line(wall))
+    }
+  }
+
+  ink = Set.of(app.game.notebook)
+  marks.retain(mark => ink.all(clue => clue.question() != mark.question()))
+  screen = screen_after("", app)
+  expect read_pencil(wall, screen) == marks
+  expect read_notebook(wall, screen) == ink
+  expect read_wall(wall, screen) == ink.filter(clue => clue.reply is not :heard(_, _))
 }
 
 fn expect_whole_rumor_at_end(level: Level, number: Int) {
