@@ -216,7 +216,9 @@ pub fn read_pencil(wall: Wall, screen: Str) -> Set<Clue> {
     place = tagged(wall, label_at(grid, name_column(grid, row), row).0)
     for detail in Detail.all {
       cell = grid.text(cell_column(detail), row, 8)
-      if cell.cut('~') is (_, some(word)) { marks.add(Clue { place, reply: on_scale(detail, word) }) }
+      if cell.cut('~') is (_, some(word)) {
+        marks.add(Clue { place, reply: on_scale(detail, word) })
+      }
     }
   }
 

@@ -17,10 +17,13 @@ pub fn height(wall: Wall) -> Size {
 
 pub fn draw(edit frame: Frame, wall: Wall, clues: [Clue], pencil: [Clue], speaking: Place?) {
   for place, mask in wall.masks { draw_mask(edit frame, wall, mask, speaking == some(place)) }
-  for mark in pencil {
-    if mark.reply is :told_by(teller) {
-      draw_arrow(edit frame, wall, wall.masks[teller], wall.masks[mark.place], true)
-    }
+  for at, mark in pencil {
+    :told_by(teller) = mark.reply else continue
+
+    // A guess steps aside if an arrow already points the other way between these two masks.
+    opposite = Clue { place: teller, reply: :told_by(mark.place) }
+    offset = if clues.has(opposite) or pencil[..at].has(opposite) { 1 } else { 0 }
+    draw_arrow(edit frame, wall, wall.masks[teller], wall.masks[mark.place], true, offset)
   }
 
   for clue in clues {
@@ -77,10 +80,22 @@ table arrow(rows_down: Int, columns_right: Int, is_guess: Bool) -> Str {
   _ | _ | true  => "⇡"
 }
 
-fn draw_arrow(edit frame: Frame, wall: Wall, teller: Mask, listener: Mask, is_guess: Bool) {
+fn draw_arrow(
+  edit frame: Frame,
+  wall: Wall,
+  teller: Mask,
+  listener: Mask,
+  is_guess: Bool,
+  offset: Int = 0,
+) {
   (from_column, from_row) = position(wall, teller)
   (to_column, to_row) = position(wall, listener)
-  row = if from_row == to_row { from_row + 1 } else { max(from_row, to_row) - 1 }
+  (column, row) = if from_row == to_row {
+    ((from_column + to_column) / 2, from_row + 1 + offset)
+  } else {
+    (from_column + offset, max(from_row, to_row) - 1)
+  }
+
   glyph = arrow((to_row - from_row).sign(), (to_column - from_column).sign(), is_guess)
-  frame.put((from_column + to_column) / 2, row, glyph, if is_guess { penciled } else { strong })
+  frame.put(column, row, glyph, if is_guess { penciled } else { strong })
 }
