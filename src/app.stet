@@ -63,6 +63,18 @@ spec fn is_free(game: Game, typed: Command?) -> Bool {
   }
 }
 
+// Whether each question that the mask will answer is in the notebook, or the accusation was made.
+spec fn is_carried_out(before: Game, after: Game, typed: Command?) -> Bool {
+  match typed {
+    some(:ask(place, topics)) => every topic in topics {
+      not after.is_new(Question { place, topic })
+    }
+    some(:accuse(guess)) =>
+      not before.uses_a_try(guess) or after.accusations == before.accusations + [guess]
+    else => true
+  }
+}
+
 pub fn App.enter_line(edit self) {
   spec before = old @game
 
@@ -76,6 +88,11 @@ pub fn App.enter_line(edit self) {
     (meant is some(:ask(_, _)) or @game.notebook == before.notebook)
       and (meant is some(:accuse(_)) or @game.accusations == before.accusations)
       and (meant is some(:hint) or @game.has_had_hint == before.has_had_hint)
+  }
+
+  // No question or accusation is dropped.
+  claim if understood(before.wall(), old @typed) returns meant {
+    (old @typed).is_blank() or before.is_over() or is_carried_out(before, @game, meant)
   }
 
   // However a line is read, it loses no clue, takes one try at most, and is never charged a
@@ -111,13 +128,26 @@ fn App.echo(edit self, typed: Command) {
 }
 
 fn App.ask(edit self, place: Place, topics: [Topic]) {
+  spec before = old @game
+
+  claim every topic in topics { not @game.is_new(Question { place, topic }) }
+  claim if is_free(before, Command.ask(place, topics)) { identical(@game, before) }
+  claim 0
+    <= @game.questions_asked - before.questions_asked
+    <= @game.notebook.size - before.notebook.size
+
   wall = copy @game.wall()
   had_heard_enough = @game.has_heard_enough
   var sentences = List<Text>()
 
   // A detail that would be blurted out goes last, so that it isn't paid for.
   habit = wall.masks[place].habit
-  for topic in topics.sorted_by(it => habit.quirk is :repeats and it == :detail(habit.detail)) {
+  in_order = topics.sorted_by(it => habit.quirk is :repeats and it == :detail(habit.detail))
+  for at, topic in in_order {
+    invariant every earlier in in_order[..at] {
+      not @game.is_new(Question { place, topic: earlier })
+    }
+
     match @game.ask(Question { place, topic }) {
       :refused => sentences.push(speech.refusal(topic))
       :again(clue) => sentences.push_unique(speech.reply(wall, clue.reply))
