@@ -97,6 +97,11 @@ test "a sentence asks only its question, whatever else it mentions" {
   expect parsed(line) == :ask(fox, [topic])
 }
 
+test "a line that could mean two things isn't guessed at" {
+  expect complaint(each("Fox, what?", "Fox, when and what?", "fox who thief", "f w t and l"))
+    .starts_with("Fox doesn't follow.")
+}
+
 const takings = [("take", "taken"), ("steal", "stolen")]
 
 // Returns English questions, each with what it asks of a mask that talks about loot and hour. One
