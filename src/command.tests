@@ -166,10 +166,20 @@ test "a sentence is read as it's meant, or not at all" {
   }
 }
 
+// "Who" is left out, since the screen gives it a meaning of its own.
+test "a question that's cut down to its first word is read as it's meant, or not at all" {
+  for (question, meant) in english_questions("you") {
+    (word, _) = question.cut(' ')
+    if meant.is_empty() or word == "who" { continue }
+    asked = asked_of_fox("Fox, {word}?")
+    if not asked.is_empty() { expect (question, asked) == (question, meant) }
+  }
+}
+
 test "a list of topics is asked in full, or not at all" {
   words = [each("thief", "loot", "hour", "who", "all"), each("thief", "loot", "hour", "who", "all")]
   meant = words.flat_map(word => asked_of_fox("fox {word}"))
-  asked = asked_of_fox("fox {words.join(" and ")}")
+  asked = asked_of_fox("fox {words.join(each(" and ", ", ", " "))}")
   expect asked.is_empty() or Set.of(asked) == Set.of(meant)
 }
 
