@@ -19,7 +19,7 @@
 
 ## Other rules that a player would notice
 - A line that asks about several details counts a question for each new one. A blurted detail is free. Who told a mask has to be asked on a line of its own.
-- Only common ways of putting a question are understood. Any other sentence is refused, for free, and never guessed at. A detail that's only mentioned, like the thief in "what did the thief take?", isn't asked about.
+- Only common ways of putting a question are understood. Any other sentence is refused, for free, and never guessed at. So is a line that could mean two things, like `fox what` or `fox who thief`. A detail that's only mentioned, like the thief in "what did the thief take?", isn't asked about.
 - Accusing a mask that isn't a suspect, or repeating an accusation, doesn't use up a try.
 - A wrong accusation is told only whether the notebook already ruled it out, and not which part was wrong.
 - "Heard enough" and "your own notebook rules that out" err on the side of silence, so a sharp player may know the answer before the game says so.

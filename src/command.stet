@@ -35,10 +35,10 @@ const small_words = [
 table sentence_meaning(sentence: Str) -> Meaning? {
   "who" or "told" or "who told"                => :topic(:teller)
   "who told you" or "who told it"              => :topic(:teller)
-  "all" or "what" or "hear" or "heard"         => :whole_story
+  "all" or "hear" or "heard"                   => :whole_story
   "what did you hear" or "what did it hear"    => :whole_story
   "what was you told" or "what did happen"     => :whole_story
-  "who thief" or "who was thief"               => :topic(:detail(:thief))
+  "who was thief"                              => :topic(:detail(:thief))
   "what thief" or "what was thief"             => :topic(:detail(:thief))
   "who was it" or "who did it"                 => :topic(:detail(:thief))
   "take" or "taken"                            => :topic(:detail(:loot))
@@ -146,7 +146,7 @@ fn read_clause(mask: Mask, clause: Str) -> List<Topic>? {
   (sentence, about) = clause.cut_text("about ")
   if about is some(details) {
     topics = try listed_details(details)
-    if sentence.is_empty() { return topics }
+    if sentence.trim() is "" | "what" { return topics }
     return match sentence_meaning(sentence.trim()) {
       some(:whole_story) => topics
       some(:topic(:teller)) => [:teller]

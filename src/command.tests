@@ -14,6 +14,7 @@ test "a question can be terse or a sentence" {
     " LOOT  Fox ",
     "What did Fox hear about the loot?",
     "fox, what was stolen",
+    "Fox, what about the loot?",
   )
   expect parsed(loot) == :ask(fox, [:detail(:loot)])
   expect parsed(each("king who", "k w", "King, who told you?", "who told king"))
