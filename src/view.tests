@@ -132,6 +132,10 @@ test "a digit deals a case of its level, from the rules or a finished case" {
   expect screen_after("3").contains("easy case 1")
 }
 
+test "the case after the largest number can be played again by its number" {
+  expect screen_after("new\r1", App.new(:easy, 4_294_967_295)).lines()[0].contains("easy case 0 ")
+}
+
 test "a small terminal is asked to grow, and nothing is lost meanwhile" {
   var app = sample_app(), session = ui.Session.new((80, 24))
   session.send_keys("k w\rf")
