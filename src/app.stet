@@ -10,9 +10,14 @@ pub type Speaker = player | mask(Place) | narrator
 
 pub data Line { speaker: Speaker, text: Text }
 
+// The title shows it and the command line takes it, so any case can be played again.
+pub type CaseNumber = Int where 0 <= it <= max_case_number
+
+const max_case_number = 4_294_967_295
+
 pub data App {
   level: Level,
-  number: Int,
+  number: CaseNumber,
   game: Game,
   // The player's own guesses, which may be wrong. No two are about the same question.
   pencil: List<Clue> = [],
@@ -24,7 +29,7 @@ pub data App {
   wants_to_quit: Bool = false,
 }
 
-pub fn App.new(level: Level, number: Int) -> App {
+pub fn App.new(level: Level, number: CaseNumber) -> App {
   var app = App { level, number, game: Game.dealt(level, number) }
   app.narrate("The shop has been robbed. One of the suspects (*) saw it, and started the tale.")
   app

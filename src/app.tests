@@ -109,7 +109,7 @@ fn Bill.charge_questions(edit self, wall: Wall, place: Place, topics: [Topic]) {
 
 test "every line costs what the rules say, and the stars follow" (
   level: Level,
-  number: Int,
+  number: CaseNumber,
   seed: Int,
 ) {
   case = deal(level, number)

@@ -6,14 +6,14 @@ import io
 import screen_io { ScreenIo }
 import terminal
 import extra/term_ui as ui
-import ./app { App }
+import ./app { App, CaseNumber }
 import ./deal { Level }
 import ./view
 
 // A deduction game: question a wall of masks, and find the one that saw the theft.
 data Options {
   level: Level = :easy,  // easy (the default), medium or hard
-  case: u32?,            // play the case with this number, and not a random one
+  case: CaseNumber?,     // play the case with this number, and not a random one
 }
 
 Options is cli.Cli { level as "LEVEL", case as "CASE" }
@@ -41,7 +41,7 @@ fn run_on_screen(edit app: App) -> ui.Ending {
 
 fn main() -> u8 {
   options = cli.read<Options>("masks") catch e { return cli.report(e) }
-  number = if options.case is some(chosen) { Int(chosen) } else { 1 + Random.below(random_cases) }
+  number = options.case else (1 + Random.below(random_cases))
   var app = App { ..App.new(options.level, number), is_reading_rules: true }
   ending = run_on_screen(edit app) catch e {
     return io.report(1, "masks: can't use the terminal: {e}")

@@ -1,4 +1,5 @@
 import random { Rng }
+import ./app { CaseNumber }
 import ./case { Case }
 import ./deal { deal }
 import ./game { Game }
@@ -167,7 +168,7 @@ test "a long speech stays on one row, so that the next line can't push its clue 
 
 test "the screen says just what the notebook holds, after every move" (
   level: Level,
-  number: u32,
+  number: CaseNumber,
   seed: Int,
 ) {
   set_time_limit(120s)
@@ -188,7 +189,7 @@ test "the screen says just what the notebook holds, after every move" (
 // Each mask has a mark for every question, and then some of those are asked.
 test "every pencil mark shows until its own question is answered" (
   level: Level,
-  number: u32,
+  number: CaseNumber,
   seed: Int,
 ) {
   set_time_limit(120s)
@@ -221,7 +222,7 @@ test "every pencil mark shows until its own question is answered" (
   expect read_wall(wall, screen) == ink.filter(clue => clue.reply is not :heard(_, _))
 }
 
-fn expect_whole_rumor_at_end(level: Level, number: Int) {
+fn expect_whole_rumor_at_end(level: Level, number: CaseNumber) {
   case = deal(level, number)
   var whole = Set<Clue>()
   for place, account in case.rumor.accounts {
@@ -240,7 +241,7 @@ fn expect_whole_rumor_at_end(level: Level, number: Int) {
   expect read_wall(case.wall, screen) == whole.filter(clue => clue.reply is not :heard(_, _))
 }
 
-test "a finished case shows the rumor as it really went" (level: Level, number: Int) {
+test "a finished case shows the rumor as it really went" (level: Level, number: CaseNumber) {
   expect_whole_rumor_at_end(level, number)
 }
 
