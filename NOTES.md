@@ -29,5 +29,5 @@
 - A reply hides a pencil mark on the same question, and the game never checks pencil marks.
 - Every suspect talks about the same number of details, and never all three. In every case, each detail is told wrong by some mask that will talk about it.
 - A face has the same quirk in every case, but the detail that it applies to is dealt afresh.
-- The next case has the next number. Nothing is saved.
+- The next case has the next number, and 0 follows the largest, 4294967295. Nothing is saved.
 - `hint`, `new` and `quit` have to be typed in full.

@@ -35,7 +35,9 @@ pub fn App.new(level: Level, number: CaseNumber) -> App {
   app
 }
 
-pub fn App.deal_next(edit self, level: Level) { self = App.new(level, @number + 1) }
+pub fn App.deal_next(edit self, level: Level) {
+  self = App.new(level, if @number == max_case_number { 0 } else { @number + 1 })
+}
 
 fn App.narrate(edit self, text: Str) { @dialogue.push(Line { speaker: :narrator, text }) }
 
