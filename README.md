@@ -34,6 +34,7 @@ The proofs are about calls that return. They don't rule out a panic or a hang.
 - An accusation wins just when it's the solution.
 - A line leaves your count, tries, notebook and stars alone unless it's read as a new question that the mask will answer, a new accusation of a suspect, or `hint`. No line takes more than one try, or counts more questions than it adds clues. That a line is read as you meant it is only tested.
 - Until the case is over, the game tells the interface nothing but what follows from the wall, your moves and the replies that you got. That includes "heard enough", the floor for par, and the verdict on a wrong accusation. The proof leaves out hints, which are chosen by looking at the rumor, and stops before the screen.
+- The interface asks, accuses or takes a hint only in the code that handles Enter on the typed line. So no preview or drawing can learn the answer by playing on with a copy of the game.
 - A hint never clears the eyewitness or names the wrong one, and the only reply that it lets slip is who told a mask.
 
 ## What's checked on every deal
@@ -46,7 +47,7 @@ The dealer draws again until a case passes two checks. Each is proved never to p
 These use dealt cases of all three levels:
 
 - That the masks' words, the notebook's cells and branches and the wall's arrows say just what the list of clues does. They're read back off an 80 by 24 screen after each move of a generated game, and the drawings again once a case is solved.
-- That the screen gives nothing away. Two cases on one wall have to look the same, colors and previews included, while the player avoids hints and whatever tells them apart. The compiler also keeps the interface from reading the rumor.
+- That the screen gives nothing away. Two cases on one wall have to look the same, colors and previews included, while the player avoids hints and whatever tells them apart. The compiler also keeps the interface from reading the rumor directly.
 - That each line costs exactly what it should, and that the stars follow, by a separate model.
 - That the dealer finds a case, for every eyewitness and event, and that the wall is as its level says. Dealt cases are also compared with a model that tries every route.
 - That asking everything brings "heard enough", that par can be met, and that hints lead there.

@@ -4,7 +4,7 @@ stet 55 sha384:26ddffcae810c9e652173bd82c143449b901fbec22662ef3d37be99e9c436ea6b
 limits src/main.stet
   may run nothing
 
-  // The interface can't get at the rumor by dealing the case again, and what draws the screen can't
-  // put questions to a copy of the game.
+  // The interface can't read the rumor by dealing the case again, and makes its moves through App.
+  // The claims in src/main.stet say when it may make them.
   only src/game may use src/deal.deal
   only src/app may use src/game.Game.ask, src/game.Game.accuse, src/game.Game.hint

@@ -8,7 +8,15 @@ import terminal
 import extra/term_ui as ui
 import ./app { App, CaseNumber }
 import ./deal { Level }
+import ./game { Game }
 import ./view
+
+// Moves are made only for a line that the player has entered. So no preview or drawing can find out
+// about the rumor by playing on with a copy of the game.
+claim never uses Game.ask except [App.enter_line]
+claim never uses Game.accuse except [App.enter_line]
+claim never uses Game.hint except [App.enter_line]
+claim never uses App.enter_line except [view.line_input]
 
 // A deduction game: question a wall of masks, and find the one that saw the theft.
 data Options {

@@ -131,7 +131,7 @@ fn line_runs(app: App, line: Line) -> List<Run> {
 fn prompt(edit app: App) {
   ui.row(gap: 1, () => {
     ui.label(">", style: strong)
-    if ui.text_input("line", edit app.typed, history: app.history) { app.enter_line() }
+    line_input(edit app)
     ui.label(app.preview(), style: Style { color: :cyan })
   })
 
@@ -143,6 +143,10 @@ fn prompt(edit app: App) {
     "as in \"{example} who\", or just \"{example[..1]} w\"",
   )
   vocabulary("Or:", "accuse MASK THIEF LOOT HOUR  note MASK WORD  hint  help  new  quit", "")
+}
+
+fn line_input(edit app: App) {
+  if ui.text_input("line", edit app.typed, history: app.history) { app.enter_line() }
 }
 
 fn vocabulary(before: Str, words: Str, after: Str) {
