@@ -31,7 +31,8 @@ The proofs are about calls that return. They don't rule out a panic or a hang.
 - In every case, the eyewitness tells the true event, and every other mask tells what a neighbor that knew it earlier told it, changed only by its own habit.
 - The notebook, as a list of clues, holds only true replies to available questions. A new question adds its reply, and at most the detail that the mask repeats. No typed line loses a clue. The proof stops before the clues are worded or drawn.
 - When the game decides that you've heard enough, only one answer fits the rules and your notebook. When it decides that your notebook rules out an accusation, it does.
-- An accusation wins just when it's the solution.
+- An accusation wins just when it's the solution. Only that or the third try ends a case, and there's never a fourth.
+- Once a case is over, the game gives the interface the real solution and the whole rumor, with nothing false. A solved case earns the star for par just when your count is within the par that's revealed.
 - A line leaves your count, tries, notebook and stars alone unless it's read as a new question that the mask will answer, a new accusation of a suspect, or `hint`. No line takes more than one try, or counts more questions than it adds clues. That a line is read as you meant it is only tested.
 - Until the case is over, the game tells the interface nothing but what follows from the wall, your moves and the replies that you got. That includes "heard enough", the floor for par, and the verdict on a wrong accusation. The proof leaves out hints, which are chosen by looking at the rumor, and stops before the screen.
 - The interface asks, accuses or takes a hint only in the code that handles Enter on the typed line. So no preview or drawing can learn the answer by playing on with a copy of the game.

@@ -33,6 +33,7 @@ pub type Game {
     }
   }
   claim if lowest_par(@case.wall) returns floor { floor <= @par }
+  claim @accusations.size <= 3
 
 // No case on this wall has a lower par.
 fn lowest_par(wall: Wall) -> Int { wall.available_questions().size / 2 }
@@ -56,7 +57,12 @@ pub spec fn Game.has_same_case(self, other: Game) -> Bool {
 
 pub fn Game.is_solved(self) -> Bool { @accusations.has(@case.rumor.solution) }
 
-pub fn Game.is_over(self) -> Bool { @is_solved() or @accusations.size >= max_accusations }
+pub fn Game.is_over(self) -> Bool {
+  // Only the right answer or the third try ends a case.
+  claim result == (@accusations.has(@case.rumor.solution) or @accusations.size == 3)
+
+  @is_solved() or @accusations.size >= max_accusations
+}
 
 pub table Award | title: Str {
   solved        | "solved"
@@ -75,6 +81,10 @@ pub fn Game.has_earned(self, award: Award) -> Bool {
 // The clues that the player may see: the notebook, and once the case is over, every mask's story.
 pub fn Game.clues_on_show(self) -> List<Clue> {
   claim @is_over() or result == @notebook
+  claim every clue in result { @case.rumor.gives(clue) }
+  claim every clue: Clue {
+    if @is_over() and @case.rumor.gives(clue) { result.has(clue) }
+  }
 
   if not @is_over() { return @notebook }
   var clues = List<Clue>()
@@ -86,6 +96,9 @@ pub fn Game.clues_on_show(self) -> List<Clue> {
 }
 
 pub fn Game.solution_on_show(self) -> Solution? {
+  // A player who has lost is shown the answer that would have won.
+  claim if result is some(shown) { shown == @case.rumor.solution } else { not @is_over() }
+
   if @is_over() { @case.rumor.solution } else { none }
 }
 
@@ -94,6 +107,9 @@ pub type Par = at_least(Int) | exactly(Int)
 pub fn Game.par_on_show(self) -> Par {
   // A player who keeps to the number that's shown is within par.
   claim if result is :at_least(count) { count <= @par } else { result == :exactly(@par) }
+  claim if result is :exactly(count) {
+    @has_earned(:within_par) == (@is_solved() and @questions_asked <= count)
+  }
 
   if @is_over() { :exactly(@par) } else { :at_least(lowest_par(@case.wall)) }
 }
