@@ -29,7 +29,7 @@ Words can be cut short, as in `f w`, and `Fox, who told you?` works too. Up brin
 The proofs are about calls that return. They don't rule out a panic or a hang.
 
 - In every case, the eyewitness tells the true event, and every other mask tells what a neighbor that knew it earlier told it, changed only by its own habit.
-- The notebook, as a list of clues, holds only true replies to available questions. A new question adds its reply, and at most the detail that the mask repeats. No typed line loses a clue. The proof stops before the clues are worded or drawn.
+- The notebook, as a list of clues, holds only true replies to available questions. A new question adds just its reply and, if it's still to be asked, the detail that the mask repeats. No typed line loses a clue. The proof stops before the clues are worded or drawn.
 - When the game decides that you've heard enough, only one answer fits the rules and your notebook. When it decides that your notebook rules out an accusation, it does.
 - An accusation wins just when it's the solution. Only that or the third try ends a case, and there's never a fourth.
 - Once a case is over, the game gives the interface the real solution and the whole rumor, with nothing false. A solved case earns the star for par just when your count is within the par that's revealed.

@@ -151,6 +151,16 @@ pub fn Game.ask(edit self, question: Question) -> Answer {
       }
   }
 
+  // A mask that repeats a detail always gets it in with a new answer, and never a second time.
+  claim if result is :fresh(clue, blurted) {
+    habit = @case.wall.masks[question.place].habit
+    favorite = Question { place: question.place, topic: :detail(habit.detail) }
+    match blurted {
+      none => habit.quirk is not :repeats or not @is_new(favorite)
+      some(extra) => extra != clue and (old self).is_new(favorite)
+    }
+  }
+
   if not @case.wall.is_available(question) { return :refused }
   if @noted(question) is some(earlier) { return :again(earlier) }
 
