@@ -36,7 +36,7 @@ The proofs are about calls that return. They don't rule out a panic or a hang.
 - A line leaves your count, tries, notebook and stars alone unless it's read as a new question that the mask will answer, a new accusation of a suspect, or `hint`. No line takes more than one try, or counts more questions than it adds clues. That a line is read as you meant it is only tested.
 - Until the case is over, the game tells the interface nothing but what follows from the wall, your moves and the replies that you got. That includes "heard enough", the floor for par, and the verdict on a wrong accusation. The proof leaves out hints, which are chosen by looking at the rumor, and stops before the screen.
 - The interface asks, accuses or takes a hint only in the code that handles Enter on the typed line. So no preview or drawing can learn the answer by playing on with a copy of the game.
-- A hint never clears the eyewitness or names the wrong one, and the only reply that it lets slip is who told a mask.
+- A hint never clears the eyewitness or names the wrong one, and the only reply that it lets slip is who told a mask. A question that it suggests is a new one that the mask will answer. It names the eyewitness only after clearing each of the other suspects.
 
 ## What's checked on every deal
 The dealer draws again until a case passes two checks. Each is proved never to pass a case that breaks its rule.

@@ -44,6 +44,10 @@ pub fn Case.if_fair(take wall: Wall, take rumor: Rumor) -> Case? {
 // Returns replies that settle the case when they're added to `known`, with none to spare. A smaller
 // set may exist.
 pub fn Case.missing_clues(self, known: [Clue]) -> List<Clue> {
+  claim every clue in result {
+    @rumor.gives(clue) and @wall.is_available(clue.question()) and not known.has(clue)
+  }
+
   var missing = @wall.available_questions().map(question => @rumor.answer(question))
   missing.retain(clue => not known.has(clue))
   for at in reverse 0..missing.size {

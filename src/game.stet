@@ -40,7 +40,7 @@ fn lowest_par(wall: Wall) -> Int { wall.available_questions().size / 2 }
 
 pub fn Game.new(take case: Case) -> Game {
   claim result.notebook.is_empty() and result.accusations.is_empty()
-  claim result.questions_asked == 0 and not result.has_had_hint
+  claim result.questions_asked == 0 and not result.has_had_hint and result.cleared.is_empty()
 
   // This is halfway from what hindsight needs to asking everything, so it can always be met.
   par = (case.missing_clues([]).size + case.wall.available_questions().size) / 2
@@ -235,6 +235,22 @@ pub fn Game.hint(edit self) -> Hint {
   }
 
   claim if result is :work_back(place) { place == @case.rumor.solution.witness }
+
+  // A hint costs a star, so it never suggests a question that's refused or already answered.
+  claim if result is :try_asking(question) { @is_new(question) }
+
+  // Each of the other suspects is cleared once, before the eyewitness is named.
+  claim if result is :cleared(clue) {
+    not (old @cleared).has(clue.place) and @cleared == old @cleared + [clue.place]
+  } else {
+    @cleared == old @cleared
+  }
+
+  claim if result is :work_back(named) {
+    every place in 0..@case.wall.masks.size {
+      if @case.wall.masks[place].is_suspect { place == named or @cleared.has(place) }
+    }
+  }
 
   @has_had_hint = true
   if @case.missing_clues(@notebook).first() is some(clue) { return :try_asking(clue.question()) }
