@@ -48,11 +48,12 @@ The dealer draws again until a case passes two checks. Each is proved never to p
 These use dealt cases of all three levels:
 
 - That the masks' words, the notebook's cells and branches and the wall's arrows say just what the list of clues does. They're read back off an 80 by 24 screen after each move of a generated game, and the drawings again once a case is solved.
+- That each pencil mark shows until its own question is answered.
 - That the screen gives nothing away. Two cases on one wall have to look the same, colors and previews included, while the player avoids hints and whatever tells them apart. The compiler also keeps the interface from reading the rumor directly.
 - That each line costs exactly what it should, and that the stars follow, by a separate model.
 - That the dealer finds a case, for every eyewitness and event, and that the wall is as its level says. Dealt cases are also compared with a model that tries every route.
 - That asking everything brings "heard enough", that par can be met, and that hints lead there.
 
-Shortened words, whole sentences, pencil marks, the wording of hints and verdicts, and the other keys are tested on fixed examples.
+Questions are built from a small grammar, and each has to be read as it's meant or not at all. Shortened words, rubbing out, the wording of hints and verdicts, and the other keys are tested on fixed examples.
 
 NOTES.md has the decisions that the spec left open.
