@@ -1,8 +1,6 @@
 # Notes
 
 ## Open questions about the spec
-- **May par be shown before the case is over?** It's worked out from the hidden rumor, and on some walls an unusual par points to the eyewitness, which breaks rule 7. So until the end the title shows only a floor that comes from the wall, as in `par 10+`. To show par from the start, change `Game.par_on_show`, and make par an exception to rule 7 and its checks.
-- **Should "heard enough" come as soon as only one answer fits?** It's never early, but it can be late, since the game doesn't check that the routes to different masks agree. With questions in a random order, it's late in 14% of easy cases, 30% of medium and 40% of hard, by 3 to 5 questions on average, so waiting for it can cost the star for par. An exact search would mend that, but would announce answers that take much more work to find. If the dealer used it too, numbers would give different cases.
 - **Should the teller that a hint lets slip be in ink?** It's a pencil mark, so it looks like a guess, a note can replace it or rub it out, and no later hint repeats it. In ink it would be safe, but the notebook would then hold a reply to a question that can't be asked.
 - **Should leaving a case ask first?** On the page that `help` opens, a single 1, 2, 3 or q drops the case in play, as its last row says.
 - **What does the eyewitness say when it's asked who told it?** If it owned up, following the tellers back would solve every case. So a few masks in each case are *suspects*, which won't name a teller, and the eyewitness is one of them. Most masks also keep quiet about a detail. The questions that are left are the spec's "available questions", and the screen shows which they are.
@@ -25,8 +23,8 @@
 - Only common ways of putting a question are understood. Any other sentence is refused, for free, and never guessed at. So is a line that could mean two things, like `fox what` or `fox who thief`. A detail that's only mentioned, like the thief in "what did the thief take?", isn't asked about.
 - Accusing a mask that isn't a suspect, or repeating an accusation, doesn't use up a try.
 - A wrong accusation is told only whether the notebook already ruled it out, and not which part was wrong.
-- "Heard enough" and "your own notebook rules that out" err on the side of silence, so a sharp player may know the answer before the game says so.
-- Par is halfway between a set of questions that would do in hindsight and all of the available ones. The floor that's shown during play is half of the available ones.
+- "Heard enough" and "your own notebook rules that out" err on the side of silence, so a sharp player may know the answer before the game says so. The owner has decided that "heard enough" stays so, since it marks when a player can finish by following the story outward.
+- Par is halfway between a set of questions that would do in hindsight and all of the available ones. The floor that's shown during play is half of the available ones. The owner has decided that par stays hidden until the end: it can point to the eyewitness, and rule 7 gets no exception.
 - A hint suggests a question until the game says "heard enough". Then each one clears a suspect and pencils in its teller, and the last names the eyewitness. None gives the event.
 - In the notebook, a mask that's more than six tellers down a chain starts again at the margin and names its teller, as in `Imp ←Owl`.
 - A reply hides a pencil mark on the same question, and the game never checks pencil marks.

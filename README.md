@@ -25,6 +25,8 @@ The eyewitness tells the truth, and hides among the suspects (`*`), which won't 
 
 Words can be cut short, as in `f w`, and `Fox, who told you?` works too. Up brings back a line, and Esc clears it. You get a star for solving the case, one for staying within par, and one for being right the first time with no hints. Par is revealed at the end. Until then, `par 10+` means that it's at least 10.
 
+"Heard enough" in the title means that only one answer fits your notebook, and that you can find it by following the story outward from each suspect. It's never early, but it can come several questions after a sharp player could know the answer. So waiting for it can cost you the star for par.
+
 ## What's proved
 The proofs are about calls that return. They don't rule out a panic or a hang.
 
