@@ -98,3 +98,31 @@ test "hints lead to enough clues within par, and then to the eyewitness" (
   _ = game.accuse(game.case.rumor.solution)
   expect game.has_earned(:within_par) and not game.has_earned(:clean)
 }
+
+// Everything that's dealt, as numbers, so that renaming a field changes nothing.
+fn dealt_numbers(game: Game) -> List<Int> {
+  var numbers: List<Int> = [game.par]
+  for place, mask in game.case.wall.masks {
+    account = game.case.rumor.accounts[place]
+    numbers.extend([Int(mask.face), Int(mask.habit.detail), if mask.is_suspect { 1 } else { 0 }])
+    numbers.append(mask.speaks_of.map(detail => Int(detail)))
+    numbers.push(account.teller else place)
+    numbers.extend([account.story.thief, account.story.loot, account.story.hour])
+  }
+
+  numbers
+}
+
+// Players pass case numbers on. These checksums were recorded from a version that they've played.
+test "a level and a number deal the case and the par that they always have" {
+  set_time_limit(120s)
+  (level, recorded) = each((Level.easy, 888_751_243), (:medium, 948_260_205), (:hard, 6_146_379))
+  var checksum = 0
+  for number in [0, 1, 2, 3, 4, 5, 6, 7, 8, 99_999, 4_294_967_295] {
+    for it in dealt_numbers(Game.dealt(level, number)) {
+      checksum = (checksum * 131 + it) % 1_000_000_007
+    }
+  }
+
+  expect checksum == recorded
+}
