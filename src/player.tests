@@ -92,6 +92,16 @@ pub fn random_moves(wall: Wall, seed: Int) -> List<Move> {
   moves
 }
 
+// Returns the moves that ask every available question.
+pub fn asking_everything(wall: Wall) -> List<Move> {
+  var moves = List.filled_by(wall.masks.size, place => Move.ask_all(place))
+  for place, mask in wall.masks {
+    if not mask.is_suspect { moves.push(:ask(place, [:teller])) }
+  }
+
+  moves
+}
+
 pub fn enter(edit app: App, line: Str) {
   app.typed = line
   app.enter_line()
