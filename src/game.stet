@@ -234,6 +234,9 @@ pub fn Game.hint(edit self) -> Hint {
       and clue.reply is :told_by(_)
   }
 
+  // What a hint lets slip is in the notebook, from which nothing is ever lost.
+  claim if result is :cleared(clue) { @notebook.has(clue) }
+
   claim if result is :work_back(place) { place == @case.rumor.solution.witness }
 
   // A hint costs a star, so it never suggests a question that's refused or already answered.

@@ -28,12 +28,13 @@ fn read_sentence(wall: Wall, sentence: Str) -> Reply? {
   }
 }
 
-// Returns what the masks say in rows such as `King: "Hear ye! I had it from Fox."`.
+// Returns what the masks say in rows such as `King: "Hear ye! I had it from Fox."`, and what they
+// let slip in a hint.
 pub fn read_speeches(wall: Wall, screen: Str) -> Set<Clue> {
   var clues = Set<Clue>()
   for row in screen.lines() {
-    (name, some(speech)) = row.cut_text(": \"") else continue
-    place = named(wall, name) else continue
+    (speaker, some(speech)) = row.cut_text(": \"") else continue
+    place = named(wall, speaker.trim_suffix(" didn't see it. It lets slip")) else continue
     for sentence in speech.split_in(ascii_set(".!?:")) {
       if read_sentence(wall, sentence) is some(reply) { clues.add(Clue { place, reply }) }
     }

@@ -231,15 +231,11 @@ test "a long speech stays on one row, so that the next line can't push its clue 
     .contains(`Owl: "The loot? I won't say. The hour? I won't say. It was a guard."`)
 }
 
-test "the screen says just what the notebook holds, after every move" (
-  level: Level,
-  number: CaseNumber,
-  seed: Int,
-) {
-  set_time_limit(120s)
-  wall = deal(level, number).wall
+// Checks after each move that the ink is just what has been said, and returns all of that.
+fn expect_ink_to_follow(level: Level, number: CaseNumber, moves: [Move]) -> Set<Clue> {
   var app = App.new(level, number), session = ui.Session.new((80, 24)), spoken = Set<Clue>()
-  for move in random_moves(wall, seed) {
+  wall = copy app.game.wall()
+  for move in moves {
     session.send_keys(move.keys(wall))
     screen = render(edit app, edit session)
     if app.game.is_over() { break }
@@ -248,7 +244,40 @@ test "the screen says just what the notebook holds, after every move" (
     expect screen.contains("heard enough") == app.game.has_heard_enough
     expect read_notebook(wall, screen) == spoken
     expect read_wall(wall, screen) == spoken.filter(clue => clue.reply is not :heard(_, _))
+    expect read_pencil(wall, screen).all(mark => app.game.noted(mark.question()) is none)
   }
+
+  spoken
+}
+
+test "the screen says just what the notebook holds, after every move" (
+  level: Level,
+  number: CaseNumber,
+  seed: Int,
+) {
+  set_time_limit(120s)
+  _ = expect_ink_to_follow(level, number, random_moves(deal(level, number).wall, seed))
+}
+
+// Random moves seldom get as far as the hints that clear a suspect.
+test "whatever a hint lets slip stays in ink, whatever is noted before and after it" (
+  level: Level,
+  number: CaseNumber,
+  seed: Int,
+) {
+  set_time_limit(120s)
+  wall = deal(level, number).wall
+  var rng = random.new(seed), moves = List.filled(level.suspects, Move.hint)
+  for place, mask in wall.masks {
+    if mask.is_suspect { moves.push(:ask(place, [:teller])) }
+    for teller, other in wall.masks {
+      if mask.is_suspect and other.is_beside(mask) { moves.push(:note_teller(place, teller)) }
+    }
+  }
+
+  rng.shuffle(edit moves)
+  spoken = expect_ink_to_follow(level, number, asking_everything(wall) + moves)
+  expect spoken.count(clue => clue.reply is :told_by(_)) == wall.masks.size - 1
 }
 
 // Each mask has a mark for every question, and then some of those are asked.
