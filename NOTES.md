@@ -1,7 +1,6 @@
 # Notes
 
 ## Open questions about the spec
-- **Should the teller that a hint lets slip be in ink?** It's a pencil mark, so it looks like a guess, a note can replace it or rub it out, and no later hint repeats it. In ink it would be safe, but the notebook would then hold a reply to a question that can't be asked.
 - **Should leaving a case ask first?** On the page that `help` opens, a single 1, 2, 3 or q drops the case in play, as its last row says.
 - **What does the eyewitness say when it's asked who told it?** If it owned up, following the tellers back would solve every case. So a few masks in each case are *suspects*, which won't name a teller, and the eyewitness is one of them. Most masks also keep quiet about a detail. The questions that are left are the spec's "available questions", and the screen shows which they are.
 - **What's a candidate?** An eyewitness and an event, with any route by which the story could have spread. The player needn't name the route, so a case may leave part of it open.
@@ -12,7 +11,7 @@
 ## Rules that must always hold
 1. **No mask makes things up.** The eyewitness tells the true event. Every other mask tells what one neighbor told it, changed only by its own habit, and every chain of tellers goes back to the eyewitness.
 2. **I never have to guess.** No other eyewitness or event could give the same replies to the questions that I can ask.
-3. **My notebook is true.** It holds just the replies that I was given, and loses none.
+3. **My notebook is true.** It holds just the replies that I was given, and loses none. A teller that a hint lets slip is such a reply: it's true, and it stays for the rest of the case.
 4. **The game doesn't mislead me.** When it says that I've heard enough, only one answer fits my notebook. It never says that my notebook rules out an answer that fits it.
 5. **The right answer wins, and no other does.**
 6. **A slip costs me nothing.** A line that isn't understood, a question that's refused and one that I've already asked aren't counted.
@@ -25,9 +24,10 @@
 - A wrong accusation is told only whether the notebook already ruled it out, and not which part was wrong.
 - "Heard enough" and "your own notebook rules that out" err on the side of silence, so a sharp player may know the answer before the game says so. The owner has decided that "heard enough" stays so, since it marks when a player can finish by following the story outward.
 - Par is halfway between a set of questions that would do in hindsight and all of the available ones. The floor that's shown during play is half of the available ones. The owner has decided that par stays hidden until the end: it can point to the eyewitness, and rule 7 gets no exception.
-- A hint suggests a question until the game says "heard enough". Then each one clears a suspect and pencils in its teller, and the last names the eyewitness. None gives the event.
+- A hint suggests a question until the game says "heard enough". Then each one clears a suspect and lets slip its teller, and the last names the eyewitness. None gives the event.
+- A teller that a hint lets slip is in ink, and is drawn like any other, though the suspect keeps its `*`. It counts as no question, and nothing is blurted with it. Asking that suspect who told it is still refused, for free.
 - In the notebook, a mask that's more than six tellers down a chain starts again at the margin and names its teller, as in `Imp ←Owl`.
-- A reply hides a pencil mark on the same question, and the game never checks pencil marks.
+- A reply hides a pencil mark on the same question, and a new note on it is refused. The game never checks pencil marks.
 - Every suspect talks about the same number of details, and never all three. In every case, each detail is told wrong by some mask that will talk about it.
 - A face has the same quirk in every case, but the detail that it applies to is dealt afresh.
 - The next case has the next number, and 0 follows the largest, 4294967295. Nothing is saved.

@@ -20,7 +20,7 @@ The eyewitness tells the truth, and hides among the suspects (`*`), which won't 
 | `fox who` | ask who told Fox |
 | `note fox wig`, `note fox goat` | pencil in a guess at what Fox heard, or which neighbor told it. The same note again rubs it out |
 | `accuse imp baker brush noon` | name the eyewitness and the event. You have three tries |
-| `hint` | get a nudge |
+| `hint` | get a nudge. If it lets slip who told a suspect, that goes in your notebook, in ink |
 | `help`, `new`, `quit` | see the rules, choose another case, or leave |
 
 Words can be cut short, as in `f w`, and `Fox, who told you?` works too. Up brings back a line, and Esc clears it. You get a star for solving the case, one for staying within par, and one for being right the first time with no hints. Par is revealed at the end. Until then, `par 10+` means that it's at least 10.
@@ -31,14 +31,14 @@ Words can be cut short, as in `f w`, and `Fox, who told you?` works too. Up brin
 The proofs are about calls that return. They don't rule out a panic or a hang.
 
 - In every case, the eyewitness tells the true event, and every other mask tells what a neighbor that knew it earlier told it, changed only by its own habit.
-- The notebook, as a list of clues, holds only true replies to available questions. A new question adds just its reply and, if it's still to be asked, the detail that the mask repeats. No typed line loses a clue. The proof stops before the clues are worded or drawn.
+- The notebook, as a list of clues, holds only true replies to available questions and, once you've had a hint, true tellers of suspects. A new question adds just its reply and, if it's still to be asked, the detail that the mask repeats. No typed line loses a clue. The proof stops before the clues are worded or drawn.
 - When the game decides that you've heard enough, only one answer fits the rules and your notebook. When it decides that your notebook rules out an accusation, it does.
 - An accusation wins just when it's the solution. Only that or the third try ends a case, and there's never a fourth.
 - Once a case is over, the game gives the interface the real solution and the whole rumor, with nothing false. A solved case earns the star for par just when your count is within the par that's revealed.
 - A line leaves your count, tries, notebook and stars alone unless it's read as a new question that the mask will answer, a new accusation of a suspect, or `hint`. No line takes more than one try, or counts more questions than it adds clues. That a line is read as you meant it is only tested.
 - Until the case is over, the game tells the interface nothing but what follows from the wall, your moves and the replies that you got. That includes "heard enough", the floor for par, and the verdict on a wrong accusation. The proof leaves out hints, which are chosen by looking at the rumor, and stops before the screen.
 - The interface asks, accuses or takes a hint only in the code that handles Enter on the typed line. So no preview or drawing can learn the answer by playing on with a copy of the game.
-- A hint never clears the eyewitness or names the wrong one, and the only reply that it lets slip is who told a mask. A question that it suggests is a new one that the mask will answer. It names the eyewitness only after clearing each of the other suspects.
+- A hint never clears the eyewitness or names the wrong one, and the only reply that it lets slip is who told a suspect. That goes in the notebook, with nothing else, and adds nothing to your count. A question that it suggests is a new one that the mask will answer. It names the eyewitness only after clearing each of the other suspects.
 
 ## What's checked on every deal
 The dealer draws again until a case passes two checks. Each is proved never to pass a case that breaks its rule.
@@ -49,7 +49,7 @@ The dealer draws again until a case passes two checks. Each is proved never to p
 ## What's only tested
 These use dealt cases of all three levels:
 
-- That the masks' words, the notebook's cells and branches and the wall's arrows say just what the list of clues does. They're read back off an 80 by 24 screen after each move of a generated game, and the drawings again once a case is solved.
+- That the masks' words, the notebook's cells and branches and the wall's arrows say just what the list of clues does. They're read back off an 80 by 24 screen after each move of a generated game, and the drawings again once a case is solved. One such game takes every hint that clears a suspect, among notes about their tellers.
 - That each pencil mark shows until its own question is answered.
 - That the screen gives nothing away. Two cases on one wall have to look the same, colors and previews included, while the player avoids hints and whatever tells them apart. The compiler also keeps the interface from reading the rumor directly.
 - That each line costs exactly what it should, and that the stars follow, by a separate model.

@@ -92,7 +92,9 @@ pub fn App.enter_line(edit self) {
 
   // Any other line costs only what it asks for.
   claim if understood(before.wall(), old @typed) returns meant {
-    (meant is some(:ask(_, _)) or @game.notebook == before.notebook)
+    (meant is some(:ask(_, _)) or @game.questions_asked == before.questions_asked)
+      and (meant is some(:ask(_, _) | :hint) or @game.notebook == before.notebook)
+      and (meant is not some(:hint) or @game.notebook.size <= before.notebook.size + 1)
       and (meant is some(:accuse(_)) or @game.accusations == before.accusations)
       and (meant is some(:hint) or @game.has_had_hint == before.has_had_hint)
   }
@@ -175,18 +177,13 @@ fn App.ask(edit self, place: Place, topics: [Topic]) {
 fn App.note(edit self, clue: Clue) {
   if @game.noted(clue.question()) is not none { return @narrate("That's already written in ink.") }
   was_there = @pencil.has(clue)
-  if was_there { @pencil.retain(mark => mark != clue) } else { @pencil_in(clue) }
-  @narrate(if was_there { "Rubbed out." } else { "Penciled in. Note it again to rub it out." })
-}
-
-fn App.pencil_in(edit self, clue: Clue) {
   @pencil.retain(mark => mark.question() != clue.question())
-  @pencil.push(clue)
+  if not was_there { @pencil.push(clue) }
+  @narrate(if was_there { "Rubbed out." } else { "Penciled in. Note it again to rub it out." })
 }
 
 fn App.hint(edit self) {
   hint = @game.hint()
-  if hint is :cleared(clue) { @pencil_in(clue) }
   @narrate(speech.advice(@game.wall(), hint))
 }
 

@@ -1,3 +1,4 @@
+import ./case { Case }
 import ./deal { deal }
 import ./game { Award }
 import ./player { Move, enter, random_moves }
@@ -45,11 +46,13 @@ test "the player is told once that they've heard enough" {
   expect app.dialogue.count(line => line.text.starts_with("You've heard enough")) == 1
 }
 
-test "a hint suggests a question, or pencils in a suspect's teller" {
+test "a hint suggests a question, or inks in a suspect's teller" {
   expect last_said(["hint"]).starts_with("Try asking: Fox, ")
   asked: List<Str> = ["f a", "k a", "o a", "p a", "c a", "b a", "k w", "o w", "p w"]
   expect last_said(asked + ["hint"]) == `Cat didn't see it. It lets slip: "I had it from Pig."`
-  expect after(asked + ["hint"]).pencil == [Clue { place: cat, reply: :told_by(pig) }]
+  expect after(asked + ["hint"]).game.notebook
+    == after(asked).game.notebook + [Clue { place: cat, reply: :told_by(pig) }]
+  expect after(asked + ["hint"]).pencil.is_empty()
   expect last_said(asked + ["hint", "hint", "hint"]).starts_with("That leaves Fox.")
   expect not after(["hin", "hi fox"]).game.has_had_hint
 }
@@ -107,6 +110,17 @@ fn Bill.charge_questions(edit self, wall: Wall, place: Place, topics: [Topic]) {
   @answered.add_all(fresh)
 }
 
+// It's the first suspect on the wall that's left, other than the eyewitness, and it's free.
+fn Bill.clear_suspect(edit self, case: Case) {
+  for place, mask in case.wall.masks {
+    question = Question { place, topic: :teller }
+    if mask.is_suspect and place != case.rumor.solution.witness and not @answered.has(question) {
+      @answered.add(question)
+      return
+    }
+  }
+}
+
 test "every line costs what the rules say, and the stars follow" (
   level: Level,
   number: CaseNumber,
@@ -117,6 +131,7 @@ test "every line costs what the rules say, and the stars follow" (
   for move in random_moves(case.wall, seed) + [:accuse(case.rumor.solution), :hint] {
     is_over = bill.tries.size == 3 or bill.tries.has(case.rumor.solution)
     if not is_over { bill.charge(case.wall, move) }
+    if not is_over and move is :hint and app.game.has_heard_enough { bill.clear_suspect(case) }
     enter(edit app, move.line(case.wall))
     expect bill == Bill {
       answered: Set.of(app.game.notebook.map(clue => clue.question())),

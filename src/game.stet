@@ -15,17 +15,17 @@ pub type Game {
   case: Case,
   // How many questions a careful player should need. It depends on the rumor, so it's secret too.
   par: Size,
-  // The replies so far, in the order that they were given.
+  // The replies so far, in the order that they were given, with the tellers that hints let slip.
   pub readonly notebook: List<Clue> = [],
   pub readonly questions_asked: Size = 0,
   pub readonly has_heard_enough: Bool = false,
   pub readonly accusations: List<Solution> = [],
   pub readonly has_had_hint: Bool = false,
-  // The suspects that hints have shown not to be the eyewitness.
-  cleared: List<Place> = [],
 }
   claim every clue in @notebook {
-    @case.rumor.gives(clue) and @case.wall.is_available(clue.question())
+    @case.rumor.gives(clue)
+      and (@case.wall.is_available(clue.question())
+        or (@has_had_hint and clue.reply is :told_by(_)))
   }
   claim every rumor: Rumor {
     if @has_heard_enough and fits(@case.wall, @notebook, rumor) {
@@ -40,7 +40,7 @@ fn lowest_par(wall: Wall) -> Int { wall.available_questions().size / 2 }
 
 pub fn Game.new(take case: Case) -> Game {
   claim result.notebook.is_empty() and result.accusations.is_empty()
-  claim result.questions_asked == 0 and not result.has_had_hint and result.cleared.is_empty()
+  claim result.questions_asked == 0 and not result.has_had_hint
 
   // This is halfway from what hindsight needs to asking everything, so it can always be met.
   par = (case.missing_clues([]).size + case.wall.available_questions().size) / 2
@@ -225,17 +225,25 @@ pub type Hint =
   | cleared(Clue)     // A suspect, and the mask that told it.
   | work_back(Place)  // The eyewitness.
 
+spec fn Game.knows_teller(self, place: Place) -> Bool {
+  any clue in @notebook { clue.place == place and clue.reply is :told_by(_) }
+}
+
 // Leads the player to enough clues, then to the eyewitness, and leaves the event to them.
 pub fn Game.hint(edit self) -> Hint {
-  claim identical(self, Game { ..old self, has_had_hint: true, cleared: @cleared })
+  claim identical(self, Game { ..old self, has_had_hint: true, notebook: @notebook })
   claim if result is :cleared(clue) {
     @case.rumor.gives(clue)
       and clue.place != @case.rumor.solution.witness
       and clue.reply is :told_by(_)
   }
 
-  // What a hint lets slip is in the notebook, from which nothing is ever lost.
-  claim if result is :cleared(clue) { @notebook.has(clue) }
+  // What it lets slip goes in the notebook, from which nothing is ever lost. Nothing else does.
+  claim if result is :cleared(clue) {
+    @notebook == old @notebook + [clue]
+  } else {
+    @notebook == old @notebook
+  }
 
   claim if result is :work_back(place) { place == @case.rumor.solution.witness }
 
@@ -244,14 +252,12 @@ pub fn Game.hint(edit self) -> Hint {
 
   // Each of the other suspects is cleared once, before the eyewitness is named.
   claim if result is :cleared(clue) {
-    not (old @cleared).has(clue.place) and @cleared == old @cleared + [clue.place]
-  } else {
-    @cleared == old @cleared
+    @case.wall.masks[clue.place].is_suspect and not (old self).knows_teller(clue.place)
   }
 
   claim if result is :work_back(named) {
     every place in 0..@case.wall.masks.size {
-      if @case.wall.masks[place].is_suspect { place == named or @cleared.has(place) }
+      if @case.wall.masks[place].is_suspect { place == named or @knows_teller(place) }
     }
   }
 
@@ -260,9 +266,11 @@ pub fn Game.hint(edit self) -> Hint {
 
   witness = @case.rumor.solution.witness
   for place, mask in @case.wall.masks {
-    if mask.is_suspect and place != witness and not @cleared.has(place) {
-      @cleared.push(place)
-      return :cleared(@case.rumor.answer(Question { place, topic: :teller }))
+    question = Question { place, topic: :teller }
+    if mask.is_suspect and place != witness and @noted(question) is none {
+      clue = @case.rumor.answer(question)
+      @notebook.push(clue)
+      return :cleared(clue)
     }
   }
 

@@ -7,7 +7,7 @@ pub spec fn look_alike(a: Game, b: Game) -> Bool {
   not a.is_over()
     and not b.is_over()
     and a.case.wall == b.case.wall
-    and identical(a, Game { ..b, case: a.case, par: a.par, cleared: a.cleared })
+    and identical(a, Game { ..b, case: a.case, par: a.par })
 }
 
 // This has to list every public method that reads a game.

@@ -157,7 +157,9 @@ test "no note changes what a hint let slip, and the suspect still won't say it" 
   keys += "king who\r"
   refused = screen_after(keys, app)
   expect refused.lines()[20] == `King: "Hear ye! I never name my sources."`
-  expect easy_board(refused) == board.replace("'~~=~~'", "'~~O~~'")  // King's mouth is open.
+
+  // Moon has shut its mouth, and King has opened its own.
+  expect easy_board(refused) == board.replace("'-O-'", "'-.-'").replace("'~~=~~'", "'~~O~~'")
   expect screen_after(keys + "accuse imp baker pearl dawn\r", app)
     .contains("★ solved   ☆ within par   ☆ first try")
 }
