@@ -19,6 +19,22 @@ test "quit quits, and the terminal is put back" {
   expect Stdout.out.contains("GOSSIPING")
 }
 
+test "q asks first if there's a pencil mark, and y then quits" {
+  run_as_written()
+  Env.arguments = ["hard", "7"]
+  Stdin.after(1s, "\rnote fox wig\rnew\rq")
+  Stdin.after(2s, "y")
+  expect main() == 0 and Terminal.mode is :normal
+  expect Stdout.out.contains("Leave hard case 7 unfinished?")
+}
+
+test "q quits at once if the mark was rubbed out" {
+  run_as_written()
+  Env.arguments = ["hard", "7"]
+  Stdin.after(1s, "\rnote fox wig\rnote fox wig\rnew\rq")
+  expect main() == 0 and not Stdout.out.contains("unfinished")
+}
+
 test "Ctrl-C isn't a success" {
   run_as_written()
   Stdin.after(1s, "\x03")

@@ -200,6 +200,20 @@ test "a digit deals a case of its level, from the rules or a finished case" {
   expect screen_after("3").contains("easy case 1")
 }
 
+test "leaving a case with a reply in it asks first" {
+  app = App.new(:hard, 7)
+  asked = screen_after("fox who\rhelp\r3", app)
+  expect asked.lines()[22] == "Leave hard case 7 unfinished?  y leave  n back to the case"
+  expect screen_after("fox who\rhelp\r33", app) == asked
+  expect screen_after("fox who\rhelp\r33n", app) == screen_after("fox who\r", app)
+  expect screen_after("fox who\rhelp\r33nhelp\r1y", app) == screen_after("", App.new(:easy, 8))
+}
+
+test "a refusal is nothing to lose" {
+  expect screen_after("fox thief\rhelp\r2", App.new(:hard, 7))
+    == screen_after("", App.new(:medium, 8))
+}
+
 test "the case after the largest number can be played again by its number" {
   expect screen_after("new\r1", App.new(:easy, 4_294_967_295)).lines()[0].contains("easy case 0 ")
 }
