@@ -214,6 +214,38 @@ test "a refusal is nothing to lose" {
     == screen_after("", App.new(:medium, 8))
 }
 
+// Returns every key but Ctrl-C, as a terminal sends it.
+fn every_key() -> List<Text> {
+  ascii = List.filled_by(128, code => "{Char(u8(code))}").filter(key => key != "\x03")
+  sequences = ["[A", "[B", "[C", "[D", "[H", "[F", "[3~", "[5~", "[Z", "OP", "y", "q", "1"]
+  ascii + sequences.map(it => "\x1b{it}") + ["é"]
+}
+
+// Returns the app after these keys, or none if they end the program.
+fn app_after(keys: Str, take start: App) -> App? {
+  var app = start, session = ui.Session.new((80, 24))
+  session.send_keys(keys)
+  _ = render(edit app, edit session)
+  if session.has_quit() { none } else { app }
+}
+
+// Each leaves just one thing to lose: a reply, a pencil mark of either kind, a try or a hint.
+const some_work = ["k w\r", "note fox wig\r", "note cat pig\r", "a c ch p no\r", "hint\r"]
+
+test "no key loses a case that's been worked on, but a y that's asked for" {
+  set_time_limit(120s)
+  worked = app_after(each(some_work), sample_app()) else panic("it quit")
+  way_there = each("", "help\r", "new\r1", "help\r2", "new\r3", "help\rq")
+  there = app_after(way_there, worked) else panic("{way_there.trim()} quit")
+  is_asked = screen_after("", there).contains("y leave")
+  for key in every_key() {
+    if is_asked and key == "y" { continue }
+    pressed = app_after(key, there) else panic("a key quit: {key.bytes}")
+    back = app_after("\x1b", pressed) else panic("Esc quit")
+    expect (key, screen_after("", back)) == (key, screen_after("", worked))
+  }
+}
+
 test "the case after the largest number can be played again by its number" {
   expect screen_after("new\r1", App.new(:easy, 4_294_967_295)).lines()[0].contains("easy case 0 ")
 }
