@@ -1,7 +1,6 @@
 # Notes
 
 ## Open questions about the spec
-- **Should leaving a case ask first?** On the page that `help` opens, a single 1, 2, 3 or q drops the case in play, as its last row says.
 - **What does the eyewitness say when it's asked who told it?** If it owned up, following the tellers back would solve every case. So a few masks in each case are *suspects*, which won't name a teller, and the eyewitness is one of them. Most masks also keep quiet about a detail. The questions that are left are the spec's "available questions", and the screen shows which they are.
 - **What's a candidate?** An eyewitness and an event, with any route by which the story could have spread. The player needn't name the route, so a case may leave part of it open.
 - **Are the habits secret?** No. Each is shown under its mask.
@@ -16,6 +15,8 @@
 5. **The right answer wins, and no other does.**
 6. **A slip costs me nothing.** A line that isn't understood, a question that's refused and one that I've already asked aren't counted.
 7. **Nothing is given away.** Until the case is over, the screen shows no more of it than I've asked for. An accusation asks whether it's right, and a hint asks for what a hint gives (see below). "Heard enough" and "your own notebook rules that out" are no exceptions, since they follow from the wall and my notebook alone.
+8. **No single key, but Ctrl-C, throws away a case that I've worked on,** and going back finds it exactly as I left it.
+9. **A level and a number always deal the same case,** with the same par, in every version.
 
 ## Other rules that a player would notice
 - A line that asks about several details counts a question for each new one. A blurted detail is free. Who told a mask has to be asked on a line of its own.
@@ -31,4 +32,5 @@
 - Every suspect talks about the same number of details, and never all three. In every case, each detail is told wrong by some mask that will talk about it.
 - A face has the same quirk in every case, but the detail that it applies to is dealt afresh.
 - The next case has the next number, and 0 follows the largest, 4294967295. Nothing is saved.
+- On the page that `help` and `new` open, 1, 2, 3 and q ask first if the case isn't over and holds a reply, a pencil mark, a used try or a hint. `y` does what the first key asked for. `n`, Enter and Esc return to the case, and other keys do nothing. Ctrl-C and a typed `quit` never ask.
 - `hint`, `new` and `quit` have to be typed in full.

@@ -21,7 +21,7 @@ The eyewitness tells the truth, and hides among the suspects (`*`), which won't 
 | `note fox wig`, `note fox goat` | pencil in a guess at what Fox heard, or which neighbor told it. The same note again rubs it out |
 | `accuse imp baker brush noon` | name the eyewitness and the event. You have three tries |
 | `hint` | get a nudge. If it lets slip who told a suspect, that goes in your notebook, in ink |
-| `help`, `new`, `quit` | see the rules, choose another case, or leave |
+| `help`, `new`, `quit` | see the rules, choose another case, or leave. The first two open a page that asks before it drops a case that you've worked on |
 
 Words can be cut short, as in `f w`, and `Fox, who told you?` works too. Up brings back a line, and Esc clears it. You get a star for solving the case, one for staying within par, and one for being right the first time with no hints. Par is revealed at the end. Until then, `par 10+` means that it's at least 10.
 
@@ -39,6 +39,7 @@ The proofs are about calls that return. They don't rule out a panic or a hang.
 - Until the case is over, the game tells the interface nothing but what follows from the wall, your moves and the replies that you got. That includes "heard enough", the floor for par, and the verdict on a wrong accusation. The proof leaves out hints, which are chosen by looking at the rumor, and stops before the screen.
 - The interface asks, accuses or takes a hint only in the code that handles Enter on the typed line. So no preview or drawing can learn the answer by playing on with a copy of the game.
 - A hint never clears the eyewitness or names the wrong one, and the only reply that it lets slip is who told a suspect. That goes in the notebook, with nothing else, and adds nothing to your count. A question that it suggests is a new one that the mask will answer. It names the eyewitness only after clearing each of the other suspects.
+- If a case isn't over and holds a reply, a pencil mark, a used try or a hint, choosing another case or choosing to quit only puts up the question. Going back changes nothing in the case. Which key does what is only tested.
 
 ## What's checked on every deal
 The dealer draws again until a case passes two checks. Each is proved never to pass a case that breaks its rule.
@@ -52,10 +53,11 @@ These use dealt cases of all three levels:
 - That the masks' words, the notebook's cells and branches and the wall's arrows say just what the list of clues does. They're read back off an 80 by 24 screen after each move of a generated game, and the drawings again once a case is solved. One such game takes every hint that clears a suspect, among notes about their tellers.
 - That each pencil mark shows until its own question is answered.
 - That the screen gives nothing away. Two cases on one wall have to look the same, colors and previews included, while the player avoids hints and whatever tells them apart. The compiler also keeps the interface from reading the rumor directly.
+- That each level's cases and pars are as they were, for eleven case numbers.
 - That each line costs exactly what it should, and that the stars follow, by a separate model.
 - That the dealer finds a case, for every eyewitness and event, and that the wall is as its level says. Dealt cases are also compared with a model that tries every route.
 - That asking everything brings "heard enough", that par can be met, and that hints lead there.
 
-Questions are built from a small grammar, and each has to be read as it's meant or not at all. Shortened words, rubbing out, the wording of hints and verdicts, and the other keys are tested on fixed examples.
+On a sample case, each ASCII key and some others are pressed on each page, and none may lose the case but Ctrl-C and a `y` that's asked for. Questions are built from a small grammar, and each has to be read as it's meant or not at all. Shortened words, rubbing out, the wording of hints and verdicts, and the other keys are tested on fixed examples.
 
 NOTES.md has the decisions that the spec left open.

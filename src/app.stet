@@ -15,6 +15,9 @@ pub type CaseNumber = Int where 0 <= it <= max_case_number
 
 const max_case_number = 4_294_967_295
 
+// The ways to leave a case.
+pub type Exit = next_case(Level) | quit
+
 pub data App {
   level: Level,
   number: CaseNumber,
@@ -26,6 +29,8 @@ pub data App {
   // The lines that were entered before, for the Up key.
   history: List<Text> = [],
   is_reading_rules: Bool = false,
+  // The exit that the player is being asked to confirm.
+  pending_exit: Exit? = none,
   wants_to_quit: Bool = false,
 }
 
@@ -35,8 +40,39 @@ pub fn App.new(level: Level, number: CaseNumber) -> App {
   app
 }
 
-pub fn App.deal_next(edit self, level: Level) {
-  self = App.new(level, if @number == max_case_number { 0 } else { @number + 1 })
+// Leaves at once if there's nothing to lose, and otherwise asks first.
+pub fn App.choose_exit(edit self, exit: Exit) {
+  // Unless the case is over, or is no different from one that was just dealt, it's all still there.
+  claim (old @game).is_over()
+    or ((old @game).is_as_dealt() and (old @pencil).is_empty())
+    or identical(self, App { ..old self, pending_exit: exit })
+
+  is_worked_on = not @game.notebook.is_empty()
+    or not @pencil.is_empty()
+    or not @game.accusations.is_empty()
+    or @game.has_had_hint
+  if is_worked_on and not @game.is_over() { @pending_exit = exit } else { @leave(exit) }
+}
+
+pub fn App.confirm_exit(edit self) {
+  claim old @pending_exit is not none or identical(self, old self)
+
+  if @pending_exit is some(exit) { @leave(exit) }
+}
+
+fn App.leave(edit self, exit: Exit) {
+  match exit {
+    :next_case(level) =>
+      self = App.new(level, if @number == max_case_number { 0 } else { @number + 1 })
+    :quit => @wants_to_quit = true
+  }
+}
+
+pub fn App.return_to_case(edit self) {
+  claim identical(self, App { ..old self, is_reading_rules: false, pending_exit: none })
+
+  @is_reading_rules = false
+  @pending_exit = none
 }
 
 fn App.narrate(edit self, text: Str) { @dialogue.push(Line { speaker: :narrator, text }) }

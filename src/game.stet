@@ -34,6 +34,7 @@ pub type Game {
   }
   claim if lowest_par(@case.wall) returns floor { floor <= @par }
   claim @accusations.size <= 3
+  claim if @notebook.is_empty() { @questions_asked == 0 and not @has_heard_enough }
 
 // No case on this wall has a lower par.
 fn lowest_par(wall: Wall) -> Int { wall.available_questions().size / 2 }
@@ -54,6 +55,8 @@ pub fn Game.wall(self) -> read Wall { @case.wall }
 pub spec fn Game.has_same_case(self, other: Game) -> Bool {
   identical(@case, other.case) and @par == other.par
 }
+
+pub spec fn Game.is_as_dealt(self) -> Bool { identical(self, Game { case: @case, par: @par }) }
 
 pub fn Game.is_solved(self) -> Bool { @accusations.has(@case.rumor.solution) }
 

@@ -41,6 +41,13 @@ test "Ctrl-C isn't a success" {
   expect main() == 130
 }
 
+test "Ctrl-C doesn't ask, and doesn't wait for an answer" {
+  run_as_written()
+  Stdin.after(1s, each("\rhint\r", "\rhint\rhelp\r", "\rhint\rhelp\rq"))
+  Stdin.after(2s, "\x03")
+  expect main() == 130
+}
+
 test "the terminal is put back after SIGTERM" {
   run_as_written()  // If the signal were lost, the program would rightly keep running.
   Signals.after(1s, :term)

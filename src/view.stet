@@ -28,24 +28,41 @@ pub fn show(edit app: App) {
       if app.is_reading_rules { rules_page(edit app) } else { case_page(edit app) }
     })
   })
+
+  if app.wants_to_quit { ui.quit() }
 }
 
 fn rules_page(edit app: App) {
   rules_view.show()
+  if app.pending_exit is not none { return exit_question(edit app) }
   if ui.is_pressed(:enter, help: "play {app.level.name} case {app.number}")
       or ui.is_pressed(:escape) {
-    app.is_reading_rules = false
+    app.return_to_case()
   }
 
   between_cases(edit app)
 }
 
+fn exit_question(edit app: App) {
+  ui.row(gap: 2, () => {
+    ui.label("Leave {app.level.name} case {app.number} unfinished?", style: strong)
+    ui.key_help()
+  })
+
+  if ui.is_pressed(:char('y'), help: "leave") { app.confirm_exit() }
+  if ui.is_pressed(:char('n'), help: "back to the case")
+      or ui.is_pressed(:enter)
+      or ui.is_pressed(:escape) {
+    app.return_to_case()
+  }
+}
+
 fn between_cases(edit app: App) {
   for (key, level) in level_keys {
-    if ui.is_pressed(:char(key), help: "new {level.name}") { app.deal_next(level) }
+    if ui.is_pressed(:char(key), help: "new {level.name}") { app.choose_exit(:next_case(level)) }
   }
 
-  if ui.is_pressed(:char('q'), help: "quit") { ui.quit() }
+  if ui.is_pressed(:char('q'), help: "quit") { app.choose_exit(:quit) }
   ui.key_help()
 }
 
@@ -55,7 +72,6 @@ fn case_page(edit app: App) {
   legend()
   dialogue(app)
   if app.game.is_over() { what_next(edit app) } else { prompt(edit app) }
-  if app.wants_to_quit { ui.quit() }
 }
 
 fn title_bar(app: App) {
@@ -167,6 +183,6 @@ fn what_next(edit app: App) {
     Run { text: "☆ {award.title}   ", style: faint }
   }))
 
-  if ui.is_pressed(:enter, help: "another case") { app.deal_next(app.level) }
+  if ui.is_pressed(:enter, help: "another case") { app.choose_exit(:next_case(app.level)) }
   between_cases(edit app)
 }

@@ -246,6 +246,45 @@ test "no key loses a case that's been worked on, but a y that's asked for" {
   }
 }
 
+test "the question takes y, n, Enter and Esc, and no other key" {
+  worked = app_after("k w\r", sample_app()) else panic("it quit")
+  asked = app_after(each("help\r1", "help\rq"), worked) else panic("it quit")
+  for key in every_key().filter(it => it != "y") {
+    expected = if key is "n" | "\r" | "\x1b" { worked } else { asked }
+    expect (key, screen_after(key, asked)) == (key, screen_after("", expected))
+  }
+}
+
+test "y does what the first key asked for, whatever was pressed since" {
+  work = each(some_work)
+  for (key, level) in level_keys {
+    expect screen_after("{work}help\r{key}123qy") == screen_after("", App.new(level, 2))
+  }
+
+  expect app_after("{work}help\rq123y", sample_app()) is none
+}
+
+test "nothing is asked if there's nothing to lose, or if quit is typed" {
+  keys = each(
+    "help\rq",
+    "f w\rf t\rzebra\ra k ch p no\rhelp\rq",
+    "note cat pig\rnote cat pig\rhelp\rq",
+    "k w\ra f ch p no\rq",
+    "k w\ra c ch p no\ra b ch p no\ra b ch p t\rq",
+    "k w\rquit\r",
+  )
+  expect app_after(keys, sample_app()) is none
+}
+
+test "the question only replaces the row of keys, and fits with the largest case number" {
+  app = App.new(:medium, 4_294_967_295)
+  (rules, asked) = (screen_after("hint\rhelp\r", app), screen_after("hint\rhelp\r1", app))
+  expect asked.lines()
+    == rules.lines()[..22]
+      + ["Leave medium case 4294967295 unfinished?  y leave  n back to the case"]
+      + rules.lines()[23..]
+}
+
 test "the case after the largest number can be played again by its number" {
   expect screen_after("new\r1", App.new(:easy, 4_294_967_295)).lines()[0].contains("easy case 0 ")
 }
@@ -262,7 +301,7 @@ test "a small terminal is asked to grow, and nothing is lost meanwhile" {
 
 const some_keys = [
   "a ", "n ", "b ", "c ", "f ", "k ", "o ", "p ", "t ", "l ", "h ", "w ", "é", "\r", "\r", "\r",
-  "\x7f", "\x1b[A", "1", "2", "f a\r", "hint\r", "help\r", "a c ch p no\r", "a f ch p no\r",
+  "\x7f", "\x1b[A", "1", "2", "y", "f a\r", "hint\r", "help\r", "a c ch p no\r", "a f ch p no\r",
   "a b m w t\r",
 ]
 

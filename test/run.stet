@@ -7,11 +7,13 @@ import tasks
 import extra/tui
 
 // The keys to type, and what the screen should then show.
-const moves: [(Str, Str); 7] = [
+const moves: [(Str, Str); 9] = [
   ("\r", "asked 0"),
   ("Sun, who told you?\r", "I had it from Imp."),
   ("imp thief\r", "It was a baker."),
   ("hint\r", "Try asking"),
+  ("help\r3", "Leave hard case 1 unfinished?  y leave  n back to the case"),
+  ("n", "asked 2"),
   ("accuse imp guard brush noon\r", "your own notebook rules that out"),
   ("accuse imp baker brush noon\r", "Solved!"),
   ("\r", "hard case 2"),
