@@ -36,6 +36,13 @@ test "a line is spelled out as it's typed, and asked at Enter" {
   expect screen_after("k w\r").contains("asked 1")
 }
 
+test "who with other topics is told to go on a line of its own, for free" {
+  app = App.new(:hard, 7)
+  rows = screen_after(each("fox who thief\r", "fox hour who\r", "fox who all\r"), app).lines()
+  expect rows[20] == "Ask who told Fox on a line of its own." and rows[0].contains("asked 0,")
+  expect screen_after("Fox, who was the thief?\r", app).contains("You: Fox, who was the thief?")
+}
+
 test "a reply goes into the notebook" {
   expect screen_after("k t\rk w\r").contains("└King       +3 baker")
 }
