@@ -190,6 +190,23 @@ test "a question that can't be followed says what to ask instead" {
   expect complaint("fox loot and who") == "Ask who told Fox on a line of its own."
 }
 
+test "any list with who and another topic is told to ask who alone, wherever the mask comes" {
+  others = ["thief", "loot", "hour", "all"]
+  var words: List<Str> = [each(others)]
+  for _ in 0..each(0..3) { words.push(each(others)) }
+  words.insert(each(0..=words.size), "who")
+  for at in 0..=words.size {
+    line = (words[..at] + ["Fox"] + words[at..]).join(" ")
+    for typed in [
+      line,
+      line.replace(" ", ", ") + "?",
+      line.replace("who", "w").replace("loot", "l"),
+    ] {
+      expect (typed, complaint(typed)) == (typed, "Ask who told Fox on a line of its own.")
+    }
+  }
+}
+
 test "a complaint quotes the word as it was typed" {
   expect complaint("note fox heard wig") == "\"heard\" isn't a word that fits here."
 }
