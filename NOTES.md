@@ -1,6 +1,7 @@
 # Notes
 
 ## Open questions about the spec
+- **Should other lists of topics get a complaint of their own?** `fox thief all`, `thief fox loot` and `fox who thief and loot` are refused, for free, with "Ask for thief, loot, hour, all or who", which are the words that were typed. The owner's rule covers only a bare list with `who` in it.
 - **What does the eyewitness say when it's asked who told it?** If it owned up, following the tellers back would solve every case. So a few masks in each case are *suspects*, which won't name a teller, and the eyewitness is one of them. Most masks also keep quiet about a detail. The questions that are left are the spec's "available questions", and the screen shows which they are.
 - **What's a candidate?** An eyewitness and an event, with any route by which the story could have spread. The player needn't name the route, so a case may leave part of it open.
 - **Are the habits secret?** No. Each is shown under its mask.
@@ -19,7 +20,7 @@
 9. **A level and a number always deal the same case,** with the same par, in every version.
 
 ## Other rules that a player would notice
-- A line that asks about several details counts a question for each new one. A blurted detail is free. Who told a mask has to be asked on a line of its own.
+- A line that asks about several details counts a question for each new one. A blurted detail is free. Who told a mask has to be asked on a line of its own. A line that's just a mask, `who`, and one or more of thief, loot, hour and all, in any order, is told so, for free.
 - Only common ways of putting a question are understood. Any other sentence is refused, for free, and never guessed at. So is a line that could mean two things, like `fox what` or `fox who thief`. A detail that's only mentioned, like the thief in "what did the thief take?", isn't asked about.
 - Accusing a mask that isn't a suspect, or repeating an accusation, doesn't use up a try.
 - A wrong accusation is told only whether the notebook already ruled it out, and not which part was wrong.

@@ -99,6 +99,7 @@ fn parse_question(wall: Wall, words: [Str]) -> Command {
 
   [place] = places else fail Unclear { message: "Name one mask and a topic." }
   name = wall.name(place)
+  if lists_who_with_details(in_full) { fail who_goes_alone(name) }
   question = simplify(in_full)
   if question.is_empty() {
     fail Unclear { message: "Ask {name} what? Add thief, loot, hour, all or who." }
@@ -111,11 +112,20 @@ fn parse_question(wall: Wall, words: [Str]) -> Command {
     for topic in asked { topics.push_unique(topic) }
   }
 
-  if topics.has(:teller) and topics.size > 1 {
-    fail Unclear { message: "Ask who told {name} on a line of its own." }
-  }
-
+  if topics.has(:teller) and topics.size > 1 { fail who_goes_alone(name) }
   :ask(place, topics)
+}
+
+// Whether the line is just the mask, "who" and other topics, in any order.
+fn lists_who_with_details(words: [Text]) -> Bool {
+  others = words.filter(word => word != "MASK" and word != "who")
+  words.has("who")
+    and not others.is_empty()
+    and others.all(word => word == "all" or Detail.from_name(word) is not none)
+}
+
+fn who_goes_alone(name: Str) -> Unclear {
+  Unclear { message: "Ask who told {name} on a line of its own." }
 }
 
 // Some words never change a question, and some are synonyms. These apply in order.

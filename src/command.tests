@@ -99,8 +99,9 @@ test "a sentence asks only its question, whatever else it mentions" {
 }
 
 test "a line that could mean two things isn't guessed at" {
-  expect complaint(each("Fox, what?", "Fox, when and what?", "fox who thief", "f w t and l"))
+  expect complaint(each("Fox, what?", "Fox, when and what?", "f w t and l"))
     .starts_with("Fox doesn't follow.")
+  expect complaint("fox who thief") == "Ask who told Fox on a line of its own."
 }
 
 const takings = [("take", "taken"), ("steal", "stolen")]
@@ -185,9 +186,10 @@ test "a list of topics is asked in full, or not at all" {
 }
 
 test "a question that can't be followed says what to ask instead" {
-  expect complaint(each("Fox, who did you tell?", "fox loot who"))
+  expect complaint("Fox, who did you tell?")
     == "Fox doesn't follow. Ask for thief, loot, hour, all or who."
-  expect complaint("fox loot and who") == "Ask who told Fox on a line of its own."
+  expect complaint(each("fox loot and who", "fox loot who"))
+    == "Ask who told Fox on a line of its own."
 }
 
 test "any list with who and another topic is told to ask who alone, wherever the mask comes" {
