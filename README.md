@@ -39,7 +39,7 @@ The proofs are about calls that return. They don't rule out a panic or a hang.
 - Until the case is over, the game tells the interface nothing but what follows from the wall, your moves and the replies that you got. That includes "heard enough", the floor for par, and the verdict on a wrong accusation. The proof leaves out hints, which are chosen by looking at the rumor, and stops before the screen.
 - The interface asks, accuses or takes a hint only in the code that handles Enter on the typed line. So no preview or drawing can learn the answer by playing on with a copy of the game.
 - A hint never clears the eyewitness or names the wrong one, and the only reply that it lets slip is who told a suspect. That goes in the notebook, with nothing else, and adds nothing to your count. A question that it suggests is a new one that the mask will answer. It names the eyewitness only after clearing each of the other suspects.
-- If a case isn't over and holds a reply, a pencil mark, a used try or a hint, choosing another case or choosing to quit only puts up the question. Going back changes nothing in the case. Which key does what is only tested.
+- If a case isn't over and holds a reply, a pencil mark, a used try or a hint, choosing another case or quitting from the `help` page only asks whether to leave. Going back changes nothing in the case. Which key does what is only tested.
 
 ## What's checked on every deal
 The dealer draws again until a case passes two checks. Each is proved never to pass a case that breaks its rule.
@@ -58,6 +58,8 @@ These use dealt cases of all three levels:
 - That the dealer finds a case, for every eyewitness and event, and that the wall is as its level says. Dealt cases are also compared with a model that tries every route.
 - That asking everything brings "heard enough", that par can be met, and that hints lead there.
 
-On a sample case, each ASCII key and some others are pressed on each page, and none may lose the case but Ctrl-C and a `y` that's asked for. Questions are built from a small grammar, and each has to be read as it's meant or not at all. Shortened words, rubbing out, the wording of hints and verdicts, and the other keys are tested on fixed examples.
+In a sample case that's been worked on, each ASCII key and some others are pressed on each page. None may lose the case but Ctrl-C and a `y` that's asked for.
+
+Questions are built from a small grammar, and each has to be read as it's meant or not at all. Shortened words, rubbing out, the wording of hints and verdicts, and the other keys are tested on fixed examples.
 
 NOTES.md has the decisions that the spec left open.
