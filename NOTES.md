@@ -1,7 +1,6 @@
 # Notes
 
 ## Open questions about the spec
-- **Should other lists of topics get a complaint of their own?** `fox thief all`, `thief fox loot` and `fox who thief and loot` are refused, for free, with "Ask for thief, loot, hour, all or who", which are the words that were typed. The owner's rule covers only a bare list with `who` in it.
 - **What does the eyewitness say when it's asked who told it?** If it owned up, following the tellers back would solve every case. So a few masks in each case are *suspects*, which won't name a teller, and the eyewitness is one of them. Most masks also keep quiet about a detail. The questions that are left are the spec's "available questions", and the screen shows which they are.
 - **What's a candidate?** An eyewitness and an event, with any route by which the story could have spread. The player needn't name the route, so a case may leave part of it open.
 - **Are the habits secret?** No. Each is shown under its mask.
@@ -18,9 +17,12 @@
 7. **Nothing is given away.** Until the case is over, the screen shows no more of it than I've asked for. An accusation asks whether it's right, and a hint asks for what a hint gives (see below). "Heard enough" and "your own notebook rules that out" are no exceptions, since they follow from the wall and my notebook alone.
 8. **No single key, but Ctrl-C, throws away a case that I've worked on,** and going back finds it exactly as I left it.
 9. **A level and a number always deal the same case,** with the same par, in every version.
+10. **"It all fits" is never wrong:** that eyewitness and event could have given every reply in my notebook. The true answer, along true arrows, never clashes.
+11. **A theory tells me only what follows from the wall, my notebook and my arrows,** whether or not it's right.
+12. **Supposing never changes my notebook, pencil marks, count, tries or stars.**
 
 ## Other rules that a player would notice
-- A line that asks about several details counts a question for each new one. A blurted detail is free. Who told a mask has to be asked on a line of its own. A line that's just a mask, `who`, and one or more of thief, loot, hour and all, in any order, is told so, for free.
+- A line that asks about several details counts a question for each new one. A blurted detail is free. Who told a mask has to be asked on a line of its own. A line that's just a mask, `who`, and one or more of thief, loot, hour and all, in any order, is told so, for free. The owner has decided that other lists of topics, like `fox thief all`, stay refused with "Ask for thief, loot, hour, all or who".
 - Only common ways of putting a question are understood. Any other sentence is refused, for free, and never guessed at. So is a line that could mean two things, like `fox what` or `fox who thief`. A detail that's only mentioned, like the thief in "what did the thief take?", isn't asked about.
 - Accusing a mask that isn't a suspect, or repeating an accusation, doesn't use up a try.
 - A wrong accusation is told only whether the notebook already ruled it out, and not which part was wrong.
@@ -29,9 +31,14 @@
 - A hint suggests a question until the game says "heard enough". Then each one clears a suspect and lets slip its teller, and the last names the eyewitness. None gives the event.
 - A teller that a hint lets slip is in ink, and is drawn like any other, though the suspect keeps its `*`. It counts as no question, and nothing is blurted with it. Asking that suspect who told it is still refused, for free.
 - In the notebook, a mask that's more than six tellers down a chain starts again at the margin and names its teller, as in `Imp ←Owl`.
-- A reply hides a pencil mark on the same question, and a new note on it is refused. The game never checks pencil marks.
+- A reply hides a pencil mark on the same question, and a new note on it is refused. The game never checks pencil marks against the rumor. A theory follows the penciled arrows that are on show, and neither uses nor checks a penciled word.
+- A theory's words are read, and refused, as an accusation's are. A suspect that a hint has cleared is refused too, and a refused line leaves the theory as it was. `suppose` can be cut to `sup`, while `s` and `su` mean Sun.
+- A theory never guesses an arrow, and ignores a penciled one that points at its suspect. A mask passes on what the theory gives it, even where its reply disagrees.
+- Of several clashes, the verdict names the one that's fewest arrows from the suspect, then highest in the notebook, then leftmost.
+- A theory stays through `help` and a wrong accusation. It goes when a hint clears its suspect, or the case ends.
+- Like a note, `suppose` gets one row from the narrator and isn't echoed. Its preview has just the words that were typed, without those that the notebook fills in.
 - Every suspect talks about the same number of details, and never all three. In every case, each detail is told wrong by some mask that will talk about it.
 - A face has the same quirk in every case, but the detail that it applies to is dealt afresh.
 - The next case has the next number, and 0 follows the largest, 4294967295. Nothing is saved.
-- On the page that `help` and `new` open, 1, 2, 3 and q ask first if the case isn't over and holds a reply, a pencil mark, a used try or a hint. `y` does what the first key asked for. `n`, Enter and Esc return to the case, and other keys do nothing. Ctrl-C and a typed `quit` never ask.
+- On the page that `help` and `new` open, 1, 2, 3 and q ask first if the case isn't over and holds a reply, a pencil mark, a used try, a hint or a theory on show. `y` does what the first key asked for. `n`, Enter and Esc return to the case, and other keys do nothing. Ctrl-C and a typed `quit` never ask.
 - `hint`, `new` and `quit` have to be typed in full.
