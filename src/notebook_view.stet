@@ -2,8 +2,8 @@
 // given clues and never the rumor, so it can't give anything away.
 import extra/tui { Frame, Run, Style }
 import ./looks { faint, name_style, name_tag, penciled, plain, quirk_style, strong, symbol }
-import ./rumor { Clue }
-import ./story { Detail, Rank }
+import ./rumor { Clue, rank_of, teller_of }
+import ./story { Detail }
 import ./wall { Place, Wall }
 
 const name_columns = 12
@@ -31,22 +31,6 @@ pub fn draw(edit frame: Frame, wall: Wall, clues: [Clue], pencil: [Clue]) {
   }
 
   draw_scales(edit frame, frame.rows - scale_rows)
-}
-
-fn teller_of(clues: [Clue], place: Place) -> Place? {
-  for clue in clues {
-    if clue.place == place and clue.reply is :told_by(teller) { return teller }
-  }
-
-  none
-}
-
-fn rank_of(clues: [Clue], place: Place, detail: Detail) -> Rank? {
-  for clue in clues {
-    if clue.place == place and clue.reply is :heard(about, rank) and about == detail { return rank }
-  }
-
-  none
 }
 
 // Each mask whose teller isn't known starts a chain, and the suspects' chains come first.

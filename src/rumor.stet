@@ -108,6 +108,22 @@ pub data Clue { place: Place, reply: Reply }
 
 pub fn Clue.question(self) -> Question { Question { place: @place, topic: @reply.topic() } }
 
+pub fn teller_of(clues: [Clue], place: Place) -> Place? {
+  for clue in clues {
+    if clue.place == place and clue.reply is :told_by(teller) { return teller }
+  }
+
+  none
+}
+
+pub fn rank_of(clues: [Clue], place: Place, detail: Detail) -> Rank? {
+  for clue in clues {
+    if clue.place == place and clue.reply is :heard(about, rank) and about == detail { return rank }
+  }
+
+  none
+}
+
 // Whether the mask really would say that, under this rumor.
 pub spec fn Rumor.gives(self, clue: Clue) -> Bool {
   clue.place < @accounts.size and match clue.reply {

@@ -71,3 +71,29 @@ pub fn Habit.retell(self, heard: Story) -> Story {
     :hour => Story { ..heard, hour: @quirk.apply(heard.hour) }
   }
 }
+
+// A story that may have gaps in it.
+pub data Sketch { thief: Rank? = none, loot: Rank? = none, hour: Rank? = none }
+
+pub fn Sketch.rank(self, detail: Detail) -> Rank? {
+  match detail {
+    :thief => @thief
+    :loot => @loot
+    :hour => @hour
+  }
+}
+
+// Returns none if it has a gap.
+pub fn Sketch.whole(self) -> Story? {
+  Story { thief: try @thief, loot: try @loot, hour: try @hour }
+}
+
+// A gap stays a gap.
+pub fn Habit.retell_sketch(self, heard: Sketch) -> Sketch {
+  told = @quirk.apply(heard.rank(@detail) else return heard)
+  match @detail {
+    :thief => Sketch { ..heard, thief: told }
+    :loot => Sketch { ..heard, loot: told }
+    :hour => Sketch { ..heard, hour: told }
+  }
+}

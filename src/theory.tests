@@ -1,0 +1,57 @@
+import ./samples { bat, cat, fox, king, owl, pig, sample_wall }
+
+fn arrow(teller: Place, listener: Place) -> Clue {
+  Clue { place: listener, reply: :told_by(teller) }
+}
+
+fn said(place: Place, detail: Detail, rank: Rank) -> Clue {
+  Clue { place, reply: :heard(detail, rank) }
+}
+
+fn from_fox(event: Sketch, clues: [Clue], pencil: [Clue] = []) -> Trial {
+  follow(sample_wall(), clues, pencil, Theory { witness: fox, event })
+}
+
+// The masks are Fox, King, Owl, Pig, Cat and Bat, and 0 means that it has nothing to say.
+fn Trial.column(self, detail: Detail) -> List<Int> {
+  List.filled_by(@versions.size, place => Int(@would_say(place, detail) else 0))
+}
+
+test "the suspect tells the theory as it stands, and no arrow is guessed" {
+  expect from_fox(Sketch { thief: 2 }, []).column(:thief) == [2, 0, 0, 0, 0, 0]
+}
+
+test "each mask along an inked or a penciled arrow applies its habit" {
+  trial = from_fox(
+    Sketch { thief: 2, loot: 4, hour: 2 },
+    [arrow(king, owl), arrow(fox, king), arrow(fox, pig)],
+    [arrow(cat, bat), arrow(pig, cat)],
+  )
+  expect trial.column(:thief) == [2, 3, 3, 2, 2, 2]
+  expect trial.column(:loot) == [4, 4, 4, 5, 5, 1]
+  expect trial.column(:hour) == [2, 2, 2, 2, 4, 4]
+  expect trial.versions.filter_map(it => it?.distance) == [0, 1, 2, 1, 2, 3]
+}
+
+test "a detail that's left out is what the suspect said in ink, or else isn't followed" {
+  clues = [said(fox, :loot, 4), said(king, :thief, 3), arrow(fox, king)]
+  trial = from_fox(Sketch {}, clues, [said(fox, :hour, 1)])
+  expect trial.theory.event == Sketch { loot: 4 }
+  expect trial.column(:loot) == [4, 4, 0, 0, 0, 0] and trial.column(:thief) == [0, 0, 0, 0, 0, 0]
+  expect from_fox(Sketch { loot: 1 }, clues).theory.event == Sketch { loot: 1 }
+}
+
+test "a mask passes on what the theory gives it, whatever it said or has in pencil" {
+  arrows: List<Clue> = [arrow(fox, king), arrow(king, owl)]
+  trial = each(
+    from_fox(Sketch { thief: 4 }, arrows + [said(king, :thief, 3)]),
+    from_fox(Sketch { thief: 4 }, arrows, [said(king, :thief, 3)]),
+  )
+  expect trial.column(:thief) == [4, 5, 5, 0, 0, 0]
+}
+
+test "an arrow at the suspect, one that ink hides and a loop lead nowhere" {
+  pencil = [arrow(king, fox), arrow(fox, pig), arrow(cat, bat), arrow(bat, cat)]
+  trial = from_fox(Sketch { thief: 2 }, [arrow(fox, king), arrow(cat, pig)], pencil)
+  expect trial.column(:thief) == [2, 3, 0, 0, 0, 0]
+}
