@@ -69,3 +69,30 @@ fn arrow_to(clues: [Clue], pencil: [Clue], place: Place) -> Place? {
 pub fn Trial.would_say(self, place: Place, detail: Detail) -> Rank? {
   (try @versions[place]).story.rank(detail)
 }
+
+// A reply that isn't what the theory has the mask say.
+pub data Clash { place: Place, detail: Detail, supposed: Rank, replied: Rank }
+
+pub type Finding = clash(Clash) | all_fits | no_clash(reached: Size)
+
+// Picks the clash that's fewest arrows from the suspect, then highest in the notebook, then
+// leftmost. `rows` has the masks in the notebook's order.
+pub fn Trial.finding(self, clues: [Clue], rows: [Place]) -> Finding {
+  clashes = clues.filter_map(clue => @clash_with(clue))
+  if clashes.min_by(it => @priority(it, rows)) is some(first) { return :clash(first) }
+  reached = @versions.count(version => version is not none)
+  if reached == @versions.size and @theory.event.whole() is not none { return :all_fits }
+  :no_clash(reached)
+}
+
+fn Trial.clash_with(self, clue: Clue) -> Clash? {
+  :heard(detail, replied) = clue.reply else return none
+  supposed = try @would_say(clue.place, detail)
+  if supposed == replied { none } else { Clash { place: clue.place, detail, supposed, replied } }
+}
+
+fn Trial.priority(self, clash: Clash, rows: [Place]) -> (Int, Int, Int) {
+  version = @versions[clash.place] else panic("a mask that clashes has been reached")
+  row = rows.find(clash.place) else panic("every mask has a row")
+  (version.distance, row, Int(clash.detail))
+}

@@ -55,3 +55,42 @@ test "an arrow at the suspect, one that ink hides and a loop lead nowhere" {
   trial = from_fox(Sketch { thief: 2 }, [arrow(fox, king), arrow(cat, pig)], pencil)
   expect trial.column(:thief) == [2, 3, 0, 0, 0, 0]
 }
+
+const true_arrows: List<Clue> = [
+  arrow(fox, king),
+  arrow(king, owl),
+  arrow(fox, pig),
+  arrow(pig, cat),
+  arrow(cat, bat),
+]
+
+const true_event = Sketch { thief: 2, loot: 4, hour: 2 }
+
+fn found(event: Sketch, clues: [Clue], rows: [Place] = [fox, king, owl, pig, cat, bat]) -> Finding {
+  from_fox(event, clues).finding(clues, rows)
+}
+
+test "it all fits only once every mask is reached and every detail is known" {
+  expect found(true_event, true_arrows + [said(bat, :loot, 1)]) == :all_fits
+  expect found(Sketch { thief: 2, loot: 4 }, true_arrows + [said(fox, :hour, 2)]) == :all_fits
+  expect found(Sketch { thief: 2, loot: 4 }, true_arrows) == :no_clash(6)
+  expect found(true_event, true_arrows[..4]) == :no_clash(5)
+  expect found(true_event, []) == :no_clash(1)
+}
+
+test "only a reply about a known detail, from a mask that's reached, can clash" {
+  clues = [arrow(fox, king), said(king, :thief, 3), said(pig, :thief, 2)]
+  expect found(Sketch { loot: 1 }, clues) == :no_clash(2)
+  expect found(Sketch { thief: 4 }, clues)
+    == :clash(Clash { place: king, detail: :thief, supposed: 5, replied: 3 })
+}
+
+test "the clash that's named is the nearest, then the highest, then the leftmost" {
+  var clues = true_arrows
+    + [said(owl, :thief, 1), said(pig, :loot, 1), said(pig, :thief, 1), said(king, :loot, 1)]
+  if each(false, true) { clues.reverse() }
+  expect found(true_event, clues, [owl, fox, king, pig, cat, bat])
+    == :clash(Clash { place: king, detail: :loot, supposed: 4, replied: 1 })
+  expect found(true_event, clues, [owl, fox, pig, king, cat, bat])
+    == :clash(Clash { place: pig, detail: :thief, supposed: 2, replied: 1 })
+}
