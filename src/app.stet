@@ -2,8 +2,9 @@
 import ./command { Command }
 import ./deal { Level }
 import ./game { Game, max_accusations }
-import ./rumor { Clue, Solution }
+import ./rumor { Clue, Solution, teller_of }
 import ./speech
+import ./theory { Theory, Trial, follow }
 import ./wall { Place, Question, Topic, Wall }
 
 pub type Speaker = player | mask(Place) | narrator
@@ -24,6 +25,8 @@ pub data App {
   game: Game,
   // The player's own guesses, which may be wrong. No two are about the same question.
   pencil: List<Clue> = [],
+  // The latest theory, which may have gone off show since.
+  theory: Theory? = none,
   dialogue: List<Line> = [],
   typed: Text = "",
   // The lines that were entered before, for the Up key.
@@ -162,6 +165,8 @@ pub fn App.enter_line(edit self) {
       @accuse(guess)
     }
     :note(clue) => @note(clue)
+    :suppose(theory) => @suppose(theory)
+    :put_theory_away => @put_theory_away()
     :hint => @hint()
     :rules => @is_reading_rules = true
     :quit => @wants_to_quit = true
@@ -218,6 +223,34 @@ fn App.note(edit self, clue: Clue) {
   @narrate(if was_there { "Rubbed out." } else { "Penciled in. Note it again to rub it out." })
 }
 
+fn App.suppose(edit self, theory: Theory) {
+  wall = copy @game.wall()
+  witness = theory.witness
+  if not wall.masks[witness].is_suspect { return @narrate(speech.not_a_suspect(wall, witness)) }
+  if teller_of(@game.notebook, witness) is some(teller) {
+    return @narrate("{wall.name(witness)} had it from {wall.name(teller)}, so it didn't see it.")
+  }
+
+  @theory = theory
+  @narrate("The notebook follows your theory. Type \"suppose\" alone to put it away.")
+}
+
+fn App.put_theory_away(edit self) {
+  was_on_show = @trial_on_show() is not none
+  @theory = none
+  @narrate(
+    if was_on_show { "Put away." } else { "No theory is on show. Name a suspect to try one." }
+  )
+}
+
+// The theory as the notebook and the arrows now stand. It goes when a hint clears its suspect, or
+// the case ends.
+pub fn App.trial_on_show(self) -> Trial? {
+  theory = try @theory
+  if @game.is_over() or teller_of(@game.notebook, theory.witness) is not none { return none }
+  follow(@game.wall(), @game.notebook, @pencil, theory)
+}
+
 fn App.hint(edit self) {
   hint = @game.hint()
   @narrate(speech.advice(@game.wall(), hint))
@@ -247,7 +280,7 @@ fn App.accuse(edit self, guess: Solution) {
       "The masks fall silent. In truth, {speech.account(wall, truth)}"
     :contradicted => "No, and your own notebook rules that out. {left}"
     :wrong => "No, that isn't how it was. {left}"
-    :not_a_suspect => "{wall.name(guess.witness)} isn't a suspect (*), so it only heard the story."
+    :not_a_suspect => speech.not_a_suspect(wall, guess.witness)
     :tried_before => "You've tried that one already."
   })
 }

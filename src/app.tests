@@ -2,7 +2,8 @@ import ./case { Case }
 import ./deal { deal }
 import ./game { Award }
 import ./player { Move, enter, random_moves }
-import ./samples { cat, king, pig, sample_case, sample_wall }
+import ./story { Sketch }
+import ./samples { bat, cat, fox, king, pig, sample_case, sample_wall }
 
 fn after(lines: [Str]) -> App {
   var app = App { level: :easy, number: 1, game: Game.new(sample_case()) }
@@ -62,13 +63,47 @@ test "a blurted detail is free, wherever it comes in the line" {
 }
 
 test "what a line is spelled out as can be typed, and means the same" {
-  line = each("k t", "k l", "k h", "k w", "k a", "a f ch p no")
+  line = each("k t", "k l", "k h", "k w", "k a", "a f ch p no", "sup f", "sup f t ch")
   typed = command.parse(sample_wall(), line)
   spelled = speech.spelled_out(sample_wall(), typed)
   expect command.parse(
     sample_wall(),
     if typed is :accuse(_) { "accuse {spelled}" } else { spelled },
   ) == typed
+}
+
+fn theory_after(lines: [Str]) -> Theory? { after(lines).trial_on_show()?.theory }
+
+test "a theory takes the place of any other, and suppose alone puts it away" {
+  expect theory_after(["sup cat wig", "sup fox tea"])
+    == Theory { witness: fox, event: Sketch { hour: 3 } }
+  expect theory_after(["sup cat wig", "sup"]) is none
+  expect last_said(["sup cat wig", "sup"]) == "Put away."
+  expect last_said(["sup"]) == "No theory is on show. Name a suspect to try one."
+}
+
+test "a theory takes in what its suspect says later" {
+  expect theory_after(["sup fox tea", "fox all"])?.event == Sketch { loot: 4, hour: 3 }
+}
+
+test "a refused theory is told what an accusation would be, and leaves the last one on show" {
+  words = each("king child wig tea", "fox child giant", "fox banana", "fox c", "child", "saw")
+  expect last_said(["suppose {words}"]) == last_said(["accuse {words}"])
+  expect theory_after(["sup cat wig", "suppose {words}"])
+    == Theory { witness: cat, event: Sketch { loot: 3 } }
+}
+
+test "a theory goes when a hint clears its suspect, and that suspect is then refused" {
+  asked: List<Str> = ["f a", "k a", "o a", "p a", "c a", "b a", "k w", "o w", "p w"]
+  expect theory_after(asked + ["sup cat", "hint"]) is none
+  expect last_said(asked + ["hint", "sup cat"]) == "Cat had it from Pig, so it didn't see it."
+  expect theory_after(asked + ["sup bat", "hint", "sup cat"])?.witness == bat
+}
+
+test "a theory outlasts a wrong accusation, but not the case" {
+  expect theory_after(["sup cat ch p no", "a cat ch p no", "a bat ch p no"]) is not none
+  expect theory_after(["sup cat", "a cat ch p no", "a bat ch p no", "a bat ch p t"]) is none
+  expect theory_after(["sup fox", "a fox ch p no"]) is none
 }
 
 // What the player should have been charged, going by NOTES.md and none of the game's code.

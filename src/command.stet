@@ -1,18 +1,28 @@
 // Reads the line that the player has typed. A word can be cut short, and some sentences are known,
 // so "f l" and "What did Fox hear about the loot?" are the same question.
 import ./rumor { Clue, Reply, Solution }
-import ./story { Detail, Rank, Story }
+import ./story { Detail, Rank, Sketch, Story }
+import ./theory { Theory }
 import ./wall { Mask, Place, Topic, Wall }
 
-pub type Command = ask(Place, List<Topic>) | accuse(Solution) | note(Clue) | hint | rules | quit
+pub type Command =
+  | ask(Place, List<Topic>)
+  | accuse(Solution)
+  | note(Clue)
+  | suppose(Theory)
+  | put_theory_away
+  | hint
+  | rules
+  | quit
 
 // Why a line isn't a command, or isn't one yet.
 pub data Unclear { message: Text }
 
-// A verb that the player might regret has to be typed in full.
+// A verb that the player might regret has to be typed in full. "s" and "su" are left for Sun.
 table Verb | min_letters: Int {
   accuse   | 1
   note     | 1
+  suppose  | 3
   hint     | 4
   help     | 1
   new      | 3
@@ -23,7 +33,7 @@ type Meaning = mask(Place) | topic(Topic) | whole_story | value(Detail, Rank)
 
 data Word { text: Text, meaning: Meaning }
 
-// An accusation or a note skips these, as in "accuse fox thief child".
+// An accusation, a theory or a note skips these, as in "accuse fox thief child".
 const small_words = [
   "a", "about", "an", "and", "ask", "at", "did", "happen", "hour", "it", "loot", "me", "saw",
   "steal", "stolen", "take", "taken", "tell", "the", "thief", "time", "was", "when", "you",
@@ -70,6 +80,7 @@ pub fn parse(wall: Wall, line: Str) -> Command {
   match verb {
     :accuse => parse_accusation(wall, rest)
     :note => parse_note(wall, rest)
+    :suppose => if rest.is_empty() { :put_theory_away } else { parse_theory(wall, rest) }
     :hint => alone(verb, rest, :hint)
     :help | :new => alone(verb, rest, :rules)
     :quit => alone(verb, rest, :quit)
@@ -179,8 +190,7 @@ fn listed_details(text: Str) -> List<Topic>? {
 }
 
 fn parse_accusation(wall: Wall, words: [Str]) -> Command {
-  (witness, rest) = leading_mask(wall, words, "Name the eyewitness, then the thief, loot and hour.")
-  values = look_up_all(rest, value_words())
+  (witness, values) = witness_and_values(wall, words)
   event = Story {
     thief: one_value(values, :thief),
     loot: one_value(values, :loot),
@@ -188,6 +198,22 @@ fn parse_accusation(wall: Wall, words: [Str]) -> Command {
   }
 
   :accuse(Solution { witness, event })
+}
+
+fn parse_theory(wall: Wall, words: [Str]) -> Command {
+  (witness, values) = witness_and_values(wall, words)
+  event = Sketch {
+    thief: optional_value(values, :thief),
+    loot: optional_value(values, :loot),
+    hour: optional_value(values, :hour),
+  }
+
+  :suppose(Theory { witness, event })
+}
+
+fn witness_and_values(wall: Wall, words: [Str]) -> (Place, List<Meaning>) {
+  (witness, rest) = leading_mask(wall, words, "Name the eyewitness, then the thief, loot and hour.")
+  (witness, look_up_all(rest, value_words()))
 }
 
 fn parse_note(wall: Wall, words: [Str]) -> Command {
@@ -221,6 +247,14 @@ fn one_value(values: [Meaning], detail: Detail) -> Rank {
   }) else fail Unclear { message: "Name one {detail.name}: {detail.words.join(", ")}." }
 
   rank
+}
+
+fn optional_value(values: [Meaning], detail: Detail) -> Rank? {
+  if values.any(it => it is :value(of, _) and of == detail) {
+    one_value(values, detail)
+  } else {
+    none
+  }
 }
 
 fn look_up_all(words: [Str], vocabulary: [Word]) -> List<Meaning> {

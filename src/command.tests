@@ -1,3 +1,4 @@
+import ./deal { deal }
 import ./samples { cat, fox, king, sample_wall, truth }
 
 fn parsed(line: Str) -> Command { parse(sample_wall(), line) }
@@ -38,6 +39,23 @@ test "an accusation takes its details in any order" {
     "accuse Fox saw a child take the pearl at noon.",
   )
   expect parsed(line) == :accuse(truth)
+}
+
+test "a theory takes any of the details, in any order" (event: Sketch) {
+  var words = Detail.all.filter_map(detail => event.rank(detail).map(rank => detail.word(rank)))
+  if each(false, true) { words.reverse() }
+  expect parsed("suppose cat {words.join(" ")}") == :suppose(Theory { witness: cat, event })
+}
+
+test "a theory skips the small words of an accusation" {
+  expect parsed("Suppose Fox saw a child at teatime?")
+    == :suppose(Theory { witness: fox, event: Sketch { thief: 2, hour: 3 } })
+}
+
+test "suppose can be cut to sup, and anything shorter is Sun" {
+  wall = deal(:hard, 7).wall
+  expect parse(wall, each("sup", "supp", "suppose")) is :put_theory_away
+  expect parse(wall, each("s w", "su w", "sun w")) is :ask(place, _) and wall.name(place) == "Sun"
 }
 
 test "the hour can be typed as the masks say it" {
@@ -214,7 +232,7 @@ test "a complaint quotes the word as it was typed" {
 }
 
 test "any word that a complaint quotes is in the line" {
-  start = each("", "fox ", "accuse ", "accuse fox ", "note ", "note fox ")
+  start = each("", "fox ", "accuse ", "accuse fox ", "sup ", "sup fox ", "note ", "note fox ")
   known = (value_words() + topic_words() + mask_words(sample_wall())).map(word => word.text)
   others = (sentence_words[..] + small_words[..]).map(word => "{word}")
   for word in known + others + ["teatime", "zebra", "b"] {

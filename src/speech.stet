@@ -3,7 +3,8 @@ import ./command { Command }
 import ./game { Hint }
 import ./rumor { Reply, Solution }
 import ./story { Detail, Rank }
-import ./wall { Face, Mask, Topic, Wall }
+import ./theory { Theory }
+import ./wall { Face, Mask, Place, Topic, Wall }
 
 table greeting(face: Face) -> Str {
   :bat  => "Eek!"
@@ -62,6 +63,15 @@ pub fn account(wall: Wall, solution: Solution) -> Text {
   "{wall.name(solution.witness)} saw {thief} take {loot} {phrase(:hour, solution.event.hour)}."
 }
 
+pub fn not_a_suspect(wall: Wall, place: Place) -> Text {
+  "{wall.name(place)} isn't a suspect (*), so it only heard the story."
+}
+
+fn supposition(wall: Wall, theory: Theory) -> Text {
+  words = Detail.all.filter_map(detail => theory.event.rank(detail).map(rank => detail.word(rank)))
+  "Suppose {wall.name(theory.witness)} saw {if words.is_empty() { "it" } else { words.join(", ") }}."
+}
+
 table question(topic: Topic) -> Str {
   :detail(:thief) => "who was the thief?"
   :detail(:loot)  => "what was taken?"
@@ -79,6 +89,8 @@ pub fn spelled_out(wall: Wall, typed: Command) -> Text {
     }
     :accuse(solution) => account(wall, solution)
     :note(clue) => "Pencil in for {wall.name(clue.place)}: {reply(wall, clue.reply)}"
+    :suppose(theory) => supposition(wall, theory)
+    :put_theory_away => "Put the theory away."
     :hint => "Ask the mask maker for a hint. It costs a star."
     :rules => "See the rules, or choose a new case."
     :quit => "Leave the shop."
