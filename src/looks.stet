@@ -9,6 +9,10 @@ pub const strong = Style { bold: true }
 
 pub const penciled = Style { color: :green, italic: true }
 
+// What a theory has a mask say, and a reply that's at odds with that.
+pub const supposed = Style { color: :magenta, italic: true }
+pub const clashing = Style { color: :red, bold: true, reverse: true }
+
 pub const art_columns = 7
 
 pub table art(face: Face) -> [Str; 3] {

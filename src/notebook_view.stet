@@ -1,10 +1,13 @@
 // Draws the notebook: a row for each mask, under the mask that told it, and the scales below. It's
 // given clues and never the rumor, so it can't give anything away.
 import extra/tui { Frame, Run, Style }
-import ./looks { faint, name_style, name_tag, penciled, plain, quirk_style, strong, symbol }
+import ./looks {
+  clashing, faint, name_style, name_tag, penciled, plain, quirk_style, strong, supposed, symbol,
+}
 import ./rumor { Clue, rank_of, teller_of }
-import ./story { Detail }
-import ./wall { Place, Wall }
+import ./story { Detail, Rank }
+import ./theory { Trial }
+import ./wall { Mask, Place, Wall }
 
 const name_columns = 12
 const cell_columns = 9
@@ -20,14 +23,14 @@ pub fn min_height(wall: Wall) -> Size { 1 + wall.masks.size + scale_rows }
 // `branch` is the lines that join a mask to its teller.
 data Entry { place: Place, branch: Text }
 
-pub fn draw(edit frame: Frame, wall: Wall, clues: [Clue], pencil: [Clue]) {
+pub fn draw(edit frame: Frame, wall: Wall, clues: [Clue], pencil: [Clue], trial: Trial? = none) {
   frame.put(0, 0, "NOTEBOOK", strong)
   for at, detail in Detail.all {
     frame.put(name_columns + at * cell_columns + 1, 0, detail.name, strong)
   }
 
   for at, entry in arrange(wall, clues) {
-    draw_entry(edit frame, 1 + at, wall, clues, pencil, entry)
+    draw_entry(edit frame, 1 + at, wall, clues, pencil, trial, entry)
   }
 
   draw_scales(edit frame, frame.rows - scale_rows)
@@ -82,6 +85,7 @@ fn draw_entry(
   wall: Wall,
   clues: [Clue],
   pencil: [Clue],
+  trial: Trial?,
   entry: Entry,
 ) {
   mask = wall.masks[entry.place]
@@ -97,15 +101,34 @@ fn draw_entry(
       frame.put(column, row, symbol(mask.habit.quirk), quirk_style(mask.habit.quirk))
     }
 
-    if rank_of(clues, entry.place, detail) is some(rank) {
-      frame.put(column + 1, row, "{rank} {detail.word(rank)}", plain)
-    } else if rank_of(pencil, entry.place, detail) is some(rank) {
-      // The tilde marks a guess on a terminal that has no colors.
-      frame.put(column + 1, row, "{rank}~{detail.word(rank)}", penciled)
-    } else {
-      frame.put(column + 1, row, if mask.answers(:detail(detail)) { "?" } else { "·" }, faint)
-    }
+    runs = cell(
+      mask,
+      detail,
+      rank_of(clues, entry.place, detail),
+      rank_of(pencil, entry.place, detail),
+      if trial is some(shown) { shown.would_say(entry.place, detail) } else { none },
+    )
+    frame.put_row(column + 1, row, runs)
   }
+}
+
+// Ink hides pencil, and pencil hides what a theory would have the mask say. Each has a sign of its
+// own, for a terminal that has no colors.
+fn cell(mask: Mask, detail: Detail, replied: Rank?, noted: Rank?, would_say: Rank?) -> List<Run> {
+  if replied is some(rank) {
+    ink = "{rank} {detail.word(rank)}"
+    if would_say is none { return [Run { text: ink, style: plain }] }
+    if would_say != replied { return [Run { text: "{ink}✗", style: clashing }] }
+    return [Run { text: ink, style: plain }, Run { text: "✓", style: supposed }]
+  }
+
+  if noted is some(rank) {
+    return [Run { text: "{rank}~{detail.word(rank)}", style: penciled }]
+  }
+
+  sign = if mask.answers(:detail(detail)) { "?" } else { "·" }
+  rank = would_say else return [Run { text: sign, style: faint }]
+  [Run { text: "{rank}{sign}{detail.word(rank)}", style: supposed }]
 }
 
 fn draw_scales(edit frame: Frame, top: Int) {

@@ -104,7 +104,7 @@ fn board(app: App) {
     })
 
     ui.canvas(width: :fixed(notebook_view.columns), (edit frame) => {
-      notebook_view.draw(edit frame, wall, clues, pencil)
+      notebook_view.draw(edit frame, wall, clues, pencil, app.trial_on_show())
     })
   })
 }
