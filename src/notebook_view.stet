@@ -36,6 +36,11 @@ pub fn draw(edit frame: Frame, wall: Wall, clues: [Clue], pencil: [Clue], trial:
   draw_scales(edit frame, frame.rows - scale_rows)
 }
 
+// Returns the masks from the top row down.
+pub fn row_order(wall: Wall, clues: [Clue]) -> List<Place> {
+  arrange(wall, clues).map(entry => entry.place)
+}
+
 // Each mask whose teller isn't known starts a chain, and the suspects' chains come first.
 fn arrange(wall: Wall, clues: [Clue]) -> List<Entry> {
   places = List.filled_by(wall.masks.size, place => Size(place))

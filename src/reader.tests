@@ -119,6 +119,18 @@ fn follow_branch(wall: Wall, grid: Grid, column: Int, from_row: Int) -> Place {
 
 fn cell_column(detail: Detail) -> Int { notebook_left + 13 + 9 * Int(detail) }
 
+// Returns the text of a mask's three cells, without its habit's sign.
+pub fn read_cells(wall: Wall, screen: Str, name: Str) -> List<Text> {
+  grid = Grid(screen)
+  for row in 2..2 + wall.masks.size {
+    if label_at(grid, name_column(grid, row), row).0.trim_suffix("*") == name {
+      return Detail.all.map(detail => grid.text(cell_column(detail), row, 8))
+    }
+  }
+
+  panic("{name} isn't in the notebook")
+}
+
 fn read_cell(grid: Grid, row: Int, mask: Mask, detail: Detail) -> Reply? {
   column = cell_column(detail)
   if grid.text(column, 1, 8) != detail.name { panic("the {detail.name} has the wrong heading") }

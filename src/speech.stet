@@ -3,7 +3,7 @@ import ./command { Command }
 import ./game { Hint }
 import ./rumor { Reply, Solution }
 import ./story { Detail, Rank }
-import ./theory { Theory }
+import ./theory { Clash, Finding, Theory }
 import ./wall { Face, Mask, Place, Topic, Wall }
 
 table greeting(face: Face) -> Str {
@@ -70,6 +70,23 @@ pub fn not_a_suspect(wall: Wall, place: Place) -> Text {
 fn supposition(wall: Wall, theory: Theory) -> Text {
   words = Detail.all.filter_map(detail => theory.event.rank(detail).map(rank => detail.word(rank)))
   "Suppose {wall.name(theory.witness)} saw {if words.is_empty() { "it" } else { words.join(", ") }}."
+}
+
+pub fn verdict(wall: Wall, theory: Theory, finding: Finding) -> Text {
+  words = Detail.all.map(detail => if theory.event.rank(detail) is some(rank) {
+    detail.word(rank)
+  } else {
+    "?"
+  })
+
+  outcome = match finding {
+    :clash(Clash { place, detail, supposed, replied }) =>
+      "{wall.name(place)} would say {detail.word(supposed)}, not {detail.word(replied)}"
+    :all_fits => "it all fits"
+    :no_clash(reached) => "reaches {reached} of {wall.masks.size}, no clash"
+  }
+
+  "Supposing {wall.name(theory.witness)} saw {words.join(", ")}: {outcome}"
 }
 
 table question(topic: Topic) -> Str {

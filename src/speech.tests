@@ -1,4 +1,6 @@
+import ./deal { deal }
 import ./samples { fox, sample_wall }
+import ./story { Sketch }
 
 test "every speech that gives a detail fits on a row of 80, after the mask's name" {
   wall = sample_wall()
@@ -17,4 +19,12 @@ test "every speech that gives a detail fits on a row of 80, after the mask's nam
   }
 
   expect not has_clue or "{mask.face.title}: {quote(mask, sentences)}".size <= 80
+}
+
+test "the longest verdicts fit on a row of 80" {
+  wall = deal(:hard, 7).wall
+  place = wall.masks.find_max_by(mask => mask.face.title.size) else panic("the wall is empty")
+  clash = Clash { place, detail: :thief, supposed: 1, replied: 2 }
+  theory = Theory { witness: place, event: Sketch { thief: 1, loot: 2, hour: 5 } }
+  expect verdict(wall, theory, each(Finding.clash(clash), :all_fits, :no_clash(12))).size <= 80
 }

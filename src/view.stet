@@ -4,10 +4,12 @@ import extra/tui { Run, Style }
 import ./app { App, Line }
 import ./deal { Level }
 import ./game { Award, max_accusations }
-import ./looks { faint, quirk_style, strong, symbol }
+import ./looks { faint, quirk_style, strong, supposed, symbol }
 import ./notebook_view
 import ./rules_view
+import ./speech
 import ./story { Quirk }
+import ./theory { Trial }
 import ./wall_view
 
 const page_columns = 80
@@ -69,7 +71,7 @@ fn between_cases(edit app: App) {
 fn case_page(edit app: App) {
   title_bar(app)
   board(app)
-  legend()
+  if app.trial_on_show() is some(trial) { verdict(app, trial) } else { legend() }
   dialogue(app)
   if app.game.is_over() { what_next(edit app) } else { prompt(edit app) }
 }
@@ -118,6 +120,13 @@ fn legend() {
 
   runs.push(Run { text: "* suspect  ? will say  · won't say ──", style: faint })
   ui.styled_text(runs, wraps: false)
+}
+
+fn verdict(app: App, trial: Trial) {
+  wall = app.game.wall()
+  clues = app.game.notebook
+  finding = trial.finding(clues, notebook_view.row_order(wall, clues))
+  ui.label(speech.verdict(wall, trial.theory, finding), style: supposed)
 }
 
 // Shows as many of the latest lines as fit, just above the prompt.

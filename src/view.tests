@@ -4,7 +4,7 @@ import ./case { Case }
 import ./deal { deal }
 import ./game { Game }
 import ./player { Move, asking_everything, enter, random_moves }
-import ./reader { read_notebook, read_pencil, read_speeches, read_wall }
+import ./reader { read_cells, read_notebook, read_pencil, read_speeches, read_wall }
 import ./rumor { Clue, Solution, spread }
 import ./samples { cat, fox, king, sample_case, sample_wall }
 import ./story { Detail, Story }
@@ -192,6 +192,142 @@ test "hints fill in every teller on the largest wall" {
   expect read_notebook(case.wall, screen).filter(clue => clue.reply is not :heard(_, _))
     == Set.of(tellers.filter(clue => clue.reply is not :saw_it))
   expect screen_after("hint\r".repeat(5), app).contains("That leaves Echo.")
+}
+
+// Enters a line, and returns the screen after it.
+fn play(edit app: App, line: Str) -> Text {
+  var session = ui.Session.new((80, 24))
+  session.send_keys("{line}\r")
+  render(edit app, edit session)
+}
+
+// The row under the board, which has the legend or a theory's verdict.
+fn verdict_on(screen: Str) -> Text {
+  screen.lines().first_where(row => row.starts_with("Supposing ") or row.starts_with("── "))
+    else panic("there's no legend or verdict")
+}
+
+test "a theory comes and goes for free, and isn't on the final screen" {
+  var app = App.new(:easy, 1)
+  empty = screen_after("", app)
+  screen = play(edit app, "suppose imp dawn baker pearl")
+  expect screen.lines()[12] == "Supposing Imp saw baker, pearl, dawn: reaches 1 of 6, no clash"
+  expect read_cells(app.game.wall(), screen, "Imp") == ["3?baker", "4?pearl", "1·dawn"]
+  expect screen.contains("asked 0,") and screen_after("help\r\r", app) == screen
+  expect play(edit app, "suppose").lines()[..13] == empty.lines()[..13]
+
+  _ = play(edit app, "suppose imp dawn baker pearl")
+  last = play(edit app, "accuse imp baker pearl dawn")
+  expect last.contains("★ solved   ★ within par   ★ first try")
+  expect last.lines()[..13] == screen_after("a i bak p da\r", App.new(:easy, 1)).lines()[..13]
+}
+
+test "a theory can clash with its own suspect, and a refused line leaves it on show" {
+  var app = App.new(:easy, 1)
+  _ = play(edit app, "imp thief")
+  screen = play(edit app, "suppose imp giant pearl dawn")
+  expect read_cells(app.game.wall(), screen, "Imp")[0] == "3 baker✗"
+  expect verdict_on(screen)
+    == "Supposing Imp saw giant, pearl, dawn: Imp would say giant, not baker"
+  for (line, complaint) in [
+    ("suppose pig", "Pig isn't a suspect (*), so it only heard the story."),
+    ("suppose imp child giant", "Name one thief: mouse, child, baker, guard, giant."),
+    ("suppose imp banana", "\"banana\" isn't a word that fits here."),
+  ] {
+    rows = play(edit app, line).lines()
+    expect rows[20] == complaint and rows[..13] == screen.lines()[..13]
+    expect rows[0].contains("asked 1,")
+  }
+}
+
+test "a theory is checked against the replies, and never against a penciled word" {
+  var app = fully_asked(:easy, 1)
+  wall = copy app.game.wall()
+  var screen = play(edit app, "suppose imp")
+  expect verdict_on(screen) == "Supposing Imp saw baker, pearl, ?: reaches 3 of 6, no clash"
+  expect read_cells(wall, screen, "Sun") == ["4 guard✓", "4 pearl✓", "1 dawn"]
+
+  screen = play(edit app, "suppose imp tea")
+  expect verdict_on(screen) == "Supposing Imp saw baker, pearl, tea: Sun would say tea, not dawn"
+  expect read_cells(wall, screen, "Moon")[2] == "5 night✗"
+  expect verdict_on(play(edit app, "suppose imp dawn")).ends_with(": reaches 3 of 6, no clash")
+
+  for (line, loot) in [("note king imp", "4·pearl"), ("note king wig", "3~wig")] {
+    screen = play(edit app, line)
+    expect verdict_on(screen) == "Supposing Imp saw baker, pearl, dawn: it all fits"
+    expect read_cells(wall, screen, "King")[1] == loot
+  }
+}
+
+test "a penciled arrow at the suspect is ignored, but a hint's ends the theory" {
+  var app = fully_asked(:easy, 1)
+  _ = play(edit app, "note king imp")
+  expect verdict_on(play(edit app, "suppose king pearl"))
+    == "Supposing King saw baker, pearl, noon: reaches 3 of 6, no clash"
+  expect verdict_on(play(edit app, "note imp king")).ends_with(": Sun would say noon, not dawn")
+  expect verdict_on(play(edit app, "hint")).starts_with("── = repeats")
+  rows = play(edit app, "suppose king").lines()
+  expect rows[20] == "King had it from Imp, so it didn't see it." and rows[12].starts_with("── ")
+}
+
+test "a theory keeps up with notes and replies" {
+  var app = App.new(:hard, 7)
+  for line in ["note pig owl", "note owl pig"] { _ = play(edit app, line) }
+  expect verdict_on(play(edit app, "sup e"))
+    == "Supposing Echo saw ?, ?, ?: reaches 1 of 12, no clash"
+  expect verdict_on(play(edit app, "note pig echo")).ends_with(": reaches 3 of 12, no clash")
+  expect verdict_on(play(edit app, "s w")).ends_with(": reaches 4 of 12, no clash")
+
+  screen = play(edit app, "echo loot")
+  expect verdict_on(screen) == "Supposing Echo saw ?, brush, ?: reaches 4 of 12, no clash"
+  expect read_cells(app.game.wall(), screen, "Pig")[1] == "2·brush"
+  expect read_cells(app.game.wall(), screen, "Sun")[1] == "2?brush"
+  expect screen.contains("asked 2,")
+}
+
+test "a theory can be followed across the largest wall, and outlasts a wrong accusation" {
+  var app = fully_asked(:hard, 7), screen = ""
+  wall = copy app.game.wall()
+  for (line, outcome) in [
+    ("suppose echo child dusk", "reaches 2 of 12, no clash"),
+    ("note pig echo", "reaches 4 of 12, no clash"),
+    ("note owl pig", "reaches 9 of 12, no clash"),
+    ("note imp king", "reaches 11 of 12, no clash"),
+    ("note moon ram", "Moon would say child, not guard"),
+    ("note moon bat", "it all fits"),
+  ] {
+    screen = play(edit app, line)
+    expect screen.lines()[18] == "Supposing Echo saw child, brush, dusk: {outcome}"
+  }
+
+  expect screen.contains("│└Fox        2·child ⇄4 pearl✓ 5 night✓") and screen.contains("asked 26,")
+
+  screen = play(edit app, "suppose echo mouse dusk")
+  names = wall.masks.map(mask => mask.face.title)
+  expect names.filter(name => read_cells(wall, screen, name)[0].ends_with("✗"))
+    == ["Goat", "Cat", "Ram", "Moon", "Imp"]
+  expect read_cells(wall, screen, "Bat")[0] == "5·giant"
+  expect verdict_on(screen).ends_with(": Imp would say mouse, not child")
+
+  rows = play(edit app, "accuse echo mouse brush dusk").lines()
+  expect rows[0].ends_with("tries 2")
+
+  // Bat, which spoke last, has shut its mouth.
+  expect rows[1..19] == screen.replace("vOv", "v_v").lines()[1..19]
+  expect rows[19] == "You: Echo saw a mouse take the brush at dusk."
+  expect rows[20] == "No, and your own notebook rules that out. 2 accusations left."
+}
+
+test "a theory is spelled out as it's typed, and shown only at Enter" {
+  (line, preview) = each(
+    ("suppose echo mouse brush night", "Suppose Echo saw mouse, brush, night."),
+    ("sup e du ch", "Suppose Echo saw child, dusk."),
+    ("sup e", "Suppose Echo saw it."),
+    ("sup", "Put the theory away."),
+  )
+  rows = screen_after(line, App.new(:hard, 7)).lines()
+  expect rows[21].starts_with("> {line} ") and rows[21].ends_with(preview)
+  expect rows[18].starts_with("── ")
 }
 
 test "the rules fit the screen, and the case is as it was afterward" {
