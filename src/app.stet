@@ -47,13 +47,14 @@ pub fn App.new(level: Level, number: CaseNumber) -> App {
 pub fn App.choose_exit(edit self, exit: Exit) {
   // Unless the case is over, or is no different from one that was just dealt, it's all still there.
   claim (old @game).is_over()
-    or ((old @game).is_as_dealt() and (old @pencil).is_empty())
+    or ((old @game).is_as_dealt() and (old @pencil).is_empty() and old @theory is none)
     or identical(self, App { ..old self, pending_exit: exit })
 
   is_worked_on = not @game.notebook.is_empty()
     or not @pencil.is_empty()
     or not @game.accusations.is_empty()
     or @game.has_had_hint
+    or @trial_on_show() is not none
   if is_worked_on and not @game.is_over() { @pending_exit = exit } else { @leave(exit) }
 }
 

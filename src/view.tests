@@ -214,6 +214,8 @@ test "a theory comes and goes for free, and isn't on the final screen" {
   expect screen.lines()[12] == "Supposing Imp saw baker, pearl, dawn: reaches 1 of 6, no clash"
   expect read_cells(app.game.wall(), screen, "Imp") == ["3?baker", "4?pearl", "1·dawn"]
   expect screen.contains("asked 0,") and screen_after("help\r\r", app) == screen
+  expect screen_after("help\r3", app).contains("Leave easy case 1 unfinished?")
+  expect screen_after("help\r3n", app) == screen
   expect play(edit app, "suppose").lines()[..13] == empty.lines()[..13]
 
   _ = play(edit app, "suppose imp dawn baker pearl")
@@ -372,8 +374,11 @@ fn app_after(keys: Str, take start: App) -> App? {
   if session.has_quit() { none } else { app }
 }
 
-// Each leaves just one thing to lose: a reply, a pencil mark of either kind, a try or a hint.
-const some_work = ["k w\r", "note fox wig\r", "note cat pig\r", "a c ch p no\r", "hint\r"]
+// Each leaves just one thing to lose: a reply, a pencil mark of either kind, a try, a hint or a
+// theory.
+const some_work = [
+  "k w\r", "note fox wig\r", "note cat pig\r", "a c ch p no\r", "hint\r", "sup f\r",
+]
 
 test "no key loses a case that's been worked on, but a y that's asked for" {
   set_time_limit(120s)
@@ -412,6 +417,8 @@ test "nothing is asked if there's nothing to lose, or if quit is typed" {
     "help\rq",
     "f w\rf t\rzebra\ra k ch p no\rhelp\rq",
     "note cat pig\rnote cat pig\rhelp\rq",
+    "sup f\rsup\rsup k\rhelp\rq",
+    "sup f\ra f ch p no\rq",
     "k w\ra f ch p no\rq",
     "k w\ra c ch p no\ra b ch p no\ra b ch p t\rq",
     "k w\rquit\r",
