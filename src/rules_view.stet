@@ -2,7 +2,9 @@
 // screen.
 import extra/term_ui as ui
 import extra/tui { Run, Style }
-import ./looks { art, art_columns, face_style, faint, quirk_style, strong, symbol }
+import ./looks {
+  art, art_columns, clashing, face_style, faint, quirk_style, strong, supposed, symbol,
+}
 import ./story { Quirk }
 import ./wall { Face }
 
@@ -25,24 +27,46 @@ pub fn show() {
 
   ui.label("T H E   G O S S I P I N G   M A S K S", style: strong, align: :center)
   ui.column(gap: 1, padding: (1, 1), () => {
-    ui.text("""
-      The mask maker has been robbed, and one mask saw it. Each of the others heard
-      the story from the mask above, below or beside it. Every detail has a scale,
-      such as 1 mouse to 5 giant, and every mask has a habit with one detail:
-      """)
-    ui.column(() => for quirk in Quirk.all { habit_line(quirk) })
-    ui.text("""
-      The eyewitness tells the truth, whatever its habit. It hides among the
-      suspects (*), which won't say who told them. Find the one whose story can't
-      have come from a neighbor, then work out the thief, the loot and the hour.
-      """)
     ui.column(() => {
+      ui.text("""
+        The mask maker has been robbed, and one mask saw it. Each of the others heard
+        the story from the mask above, below or beside it. Every detail has a scale,
+        such as 1 mouse to 5 giant, and every mask has a habit with one detail:
+        """)
+      for quirk in Quirk.all { habit_line(quirk) }
+    })
+
+    ui.column(() => {
+      ui.text("""
+        The eyewitness tells the truth, whatever its habit. It hides among the
+        suspects (*), which won't say who told them. Find the one whose story can't
+        have come from a neighbor, then work out the thief, the loot and the hour.
+        """)
       example("fox loot", "asks what Fox heard was taken. Or thief, hour or all.")
       example("fox who", "asks who told Fox. Words can be cut short: f w.")
       example("note fox wig", "pencils in a guess, and \"note fox owl\" a teller.")
       example("accuse fox child wig tea", "names the eyewitness and the event.")
+      example("suppose fox baker", "tries a theory along the arrows. \"suppose\" puts it away.")
+      theory_marks()
     })
   })
+}
+
+fn theory_marks() {
+  ui.styled_text([
+    Run { text: "    3 baker" },
+    Run { text: "✓", style: supposed },
+    Run { text: " your reply agrees   ", style: faint },
+    Run { text: "3?baker", style: supposed },
+    Run { text: " what it would say, and you can ask", style: faint },
+  ])
+  ui.styled_text([
+    Run { text: "    " },
+    Run { text: "3 baker✗", style: clashing },
+    Run { text: " your reply clashes  ", style: faint },
+    Run { text: "3·baker", style: supposed },
+    Run { text: " what it would say, but it won't tell", style: faint },
+  ])
 }
 
 fn habit_line(quirk: Quirk) {

@@ -167,7 +167,11 @@ fn prompt(edit app: App) {
     "thief  loot  hour  all  who",
     "as in \"{example} who\", or just \"{example[..1]} w\"",
   )
-  vocabulary("Or:", "accuse MASK THIEF LOOT HOUR  note MASK WORD  hint  help  new  quit", "")
+  vocabulary(
+    "Or:",
+    "suppose/accuse MASK THIEF LOOT HOUR  note MASK WORD  hint  help  new  quit",
+    "",
+  )
 }
 
 fn line_input(edit app: App) {

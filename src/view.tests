@@ -27,6 +27,8 @@ fn screen_after(keys: Str, take start: App = sample_app()) -> Text {
 
 test "the vocabulary is on show" {
   expect screen_after("").contains("thief  loot  hour  all  who")
+  expect screen_after("").lines()[23]
+    == "Or: suppose/accuse MASK THIEF LOOT HOUR  note MASK WORD  hint  help  new  quit"
 }
 
 test "a line is spelled out as it's typed, and asked at Enter" {
@@ -340,6 +342,14 @@ test "the rules fit the screen, and the case is as it was afterward" {
   expect screen_after("k w\rhelp\r\r") == screen_after("k w\r")
 }
 
+test "the rules show how to suppose, and what each mark means" {
+  expect screen_after("help\r").lines()[19..22] == [
+    `   suppose fox baker  tries a theory along the arrows. "suppose" puts it away.`,
+    "     3 baker✓ your reply agrees   3?baker what it would say, and you can ask",
+    "     3 baker✗ your reply clashes  3·baker what it would say, but it won't tell",
+  ]
+}
+
 test "a digit deals a case of its level, from the rules or a finished case" {
   expect screen_after(each("new\r3", "a f ch p no\r3")).contains("hard case 2")
   expect screen_after("3").contains("easy case 1")
@@ -348,7 +358,7 @@ test "a digit deals a case of its level, from the rules or a finished case" {
 test "leaving a case with a reply in it asks first" {
   app = App.new(:hard, 7)
   asked = screen_after("fox who\rhelp\r3", app)
-  expect asked.lines()[22] == "Leave hard case 7 unfinished?  y leave  n back to the case"
+  expect asked.lines()[23] == "Leave hard case 7 unfinished?  y leave  n back to the case"
   expect screen_after("fox who\rhelp\r33", app) == asked
   expect screen_after("fox who\rhelp\r33n", app) == screen_after("fox who\r", app)
   expect screen_after("fox who\rhelp\r33nhelp\r1y", app) == screen_after("", App.new(:easy, 8))
@@ -430,9 +440,9 @@ test "the question only replaces the row of keys, and fits with the largest case
   app = App.new(:medium, 4_294_967_295)
   (rules, asked) = (screen_after("hint\rhelp\r", app), screen_after("hint\rhelp\r1", app))
   expect asked.lines()
-    == rules.lines()[..22]
+    == rules.lines()[..23]
       + ["Leave medium case 4294967295 unfinished?  y leave  n back to the case"]
-      + rules.lines()[23..]
+      + rules.lines()[24..]
 }
 
 test "the case after the largest number can be played again by its number" {
