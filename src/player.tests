@@ -2,7 +2,7 @@
 import random { Rng }
 import ./app { App }
 import ./rumor { Solution }
-import ./story { Detail, Rank, Story, story_count }
+import ./story { Detail, Rank, Sketch, Story, story_count }
 import ./wall { Place, Topic, Wall }
 
 // What the player means by a line, which a test can know without the game's parser.
@@ -12,6 +12,8 @@ pub type Move =
   | accuse(Solution)
   | note_detail(Place, Detail, Rank)
   | note_teller(Place, Place)
+  | suppose(Place, Sketch)
+  | put_theory_away
   | hint
   | help
   | slip(Text)
@@ -29,6 +31,11 @@ pub fn Move.line(self, wall: Wall) -> Text {
     }
     :note_detail(place, detail, rank) => "note {wall.name(place)} {detail.word(rank)}"
     :note_teller(place, teller) => "note {wall.name(place)} {wall.name(teller)}"
+    :suppose(place, event) => {
+      words = Detail.all.filter_map(detail => event.rank(detail).map(rank => detail.word(rank)))
+      "suppose {wall.name(place)} {words.join(" ")}"
+    }
+    :put_theory_away => "suppose"
     :hint => "hint"
     :help => "help"
     :slip(text) => text
@@ -59,11 +66,22 @@ const slips = [
   "accuse MASK child wig tea now",
   "note MASK",
   "note MASK who",
+  "suppose MASK child giant",
+  "suppose MASK banana",
   "hin",
   "hints",
   "hint MASK",
   "qui",
 ]
+
+// Each detail is left out one time in three.
+pub fn with_gaps(event: Story, edit rng: Rng) -> Sketch {
+  Sketch {
+    thief: if rng.below(3) == 0 { none } else { event.thief },
+    loot: if rng.below(3) == 0 { none } else { event.loot },
+    hour: if rng.below(3) == 0 { none } else { event.hour },
+  }
+}
 
 fn random_move(wall: Wall, edit rng: Rng) -> Move {
   place = rng.below(wall.masks.size)
@@ -81,12 +99,20 @@ fn random_move(wall: Wall, edit rng: Rng) -> Move {
   }
 }
 
-// Returns about enough moves to finish a case. Some repeat an earlier one.
+fn random_theory(wall: Wall, edit rng: Rng) -> Move {
+  if rng.below(8) == 0 { return :put_theory_away }
+  event = Story.numbered(rng.below(story_count))
+  :suppose(rng.below(wall.masks.size), with_gaps(event, edit rng))
+}
+
+// Returns about enough moves to finish a case. Some repeat an earlier one, and theories are tried
+// in between.
 pub fn random_moves(wall: Wall, seed: Int) -> List<Move> {
   var rng = random.new(seed), moves = List<Move>()
   for _ in 0..5 * wall.masks.size {
     earlier: Move? = if rng.below(6) == 0 { rng.choice(moves) } else { none }
     moves.push(earlier else random_move(wall, edit rng))
+    if rng.below(6) == 0 { moves.push(random_theory(wall, edit rng)) }
   }
 
   moves

@@ -46,9 +46,14 @@ pub fn read_speeches(wall: Wall, screen: Str) -> Set<Clue> {
 // An 80 by 24 screen has the wall to the left of this column, and the notebook from here on.
 const notebook_left = 41
 
-data Grid { rows: List<List<Char>> }
+data Grid { rows: List<List<Char>>, has_theory: Bool }
 
-fn Grid.new(screen: Str) -> Grid { Grid { rows: screen.lines().map(row => row.char_list()) } }
+fn Grid.new(screen: Str) -> Grid {
+  Grid {
+    rows: screen.lines().map(row => row.char_list()),
+    has_theory: screen.contains("\nSupposing "),
+  }
+}
 
 fn Grid.at(self, column: Int, row: Int) -> Char { @rows.get(row)?.get(column) else ' ' }
 
@@ -131,13 +136,21 @@ pub fn read_cells(wall: Wall, screen: Str, name: Str) -> List<Text> {
   panic("{name} isn't in the notebook")
 }
 
+// Returns what a cell would hold if there were no theory on show.
+fn without_theory(cell: Str) -> Text {
+  if cell.contains("?") { return "?" }
+  if cell.contains("·") { return "·" }
+  cell.trim_suffix("✓").trim_suffix("✗")
+}
+
 fn read_cell(grid: Grid, row: Int, mask: Mask, detail: Detail) -> Reply? {
   column = cell_column(detail)
   if grid.text(column, 1, 8) != detail.name { panic("the {detail.name} has the wrong heading") }
   habit = if mask.habit.detail == detail { legend(mask.habit.quirk) } else { ' ' }
   if grid.at(column - 1, row) != habit { panic("{mask.face.title}'s habit is noted wrongly") }
 
-  cell = grid.text(column, row, 8)
+  written = grid.text(column, row, 8)
+  cell = if grid.has_theory { without_theory(written) } else { written }
   if cell.has('~') or cell == if mask.speaks_of.has(detail) { "?" } else { "·" } { return none }
   (number, word) = cell.cut(' ')
   reply = on_scale(detail, word else cell)
