@@ -1,7 +1,7 @@
 // A slow, plain model of the spec, which calls none of the game's code. It tries every eyewitness,
 // every teller for each mask and every event.
 import ./rumor { Clue, Solution }
-import ./story { Detail, Rank, Story }
+import ./story { Detail, Rank, Sketch, Story }
 import ./wall { Wall }
 
 // Returns each way to give the masks tellers, where an eyewitness is its own. Some have loops.
@@ -71,4 +71,74 @@ pub fn fitting_solutions(wall: Wall, clues: [Clue]) -> Set<Solution> {
   }
 
   found
+}
+
+// What the ticket says that a theory shows: the cells that it marks, by mask and detail, and its
+// verdict.
+pub data Shown { cells: Map<(Int, Detail), Text>, verdict: Text }
+
+// Counts the arrows back to the suspect. A mask that has no arrow pointing at it has a teller
+// of -1.
+fn arrows_back(route: [Int], place: Int) -> Int? {
+  var at = place
+  for count in 0..route.size {
+    if at == -1 { return none }
+    if route[at] == at { return count }
+    at = route[at]
+  }
+
+  none
+}
+
+fn written(clues: [Clue], place: Int, detail: Detail) -> Rank? {
+  [1, 2, 3, 4, 5]
+    .filter_map(it => Rank.of(it))
+    .first_where(rank => clues.has(Clue { place, reply: :heard(detail, rank) }))
+}
+
+// `pencil` has just the marks that are on show, and `rows` the masks from the top row down.
+pub fn supposing(
+  wall: Wall,
+  ink: [Clue],
+  pencil: [Clue],
+  rows: [Size],
+  witness: Int,
+  typed: Sketch,
+) -> Shown {
+  var route = List.filled(wall.masks.size, -1)
+  for clue in ink + pencil {
+    if clue.reply is :told_by(teller) { route[clue.place] = teller }
+  }
+
+  route[witness] = witness
+  event = Detail.all.map(detail => typed.rank(detail) else written(ink, witness, detail))
+  var cells = Map<(Int, Detail), Text>(), clashes = List<Text>(), reached = 0
+  for distance in 0..rows.size {
+    for place in rows.filter(it => arrows_back(route, it) == distance) {
+      reached += 1
+      for at, detail in Detail.all {
+        real = event[at] else continue
+        rank = said(wall, route, place, detail, real) else panic("it was reached")
+        if written(ink, place, detail) is some(reply) {
+          cells[(place, detail)] =
+            "{reply} {detail.word(reply)}{if reply == rank { "✓" } else { "✗" }}"
+          clash = "{wall.name(place)} would say {detail.word(rank)}, not {detail.word(reply)}"
+          if reply != rank { clashes.push(clash) }
+        } else if written(pencil, place, detail) is none {
+          sign = if wall.masks[place].speaks_of.has(detail) { "?" } else { "·" }
+          cells[(place, detail)] = "{rank}{sign}{detail.word(rank)}"
+        }
+      }
+    }
+  }
+
+  words = Detail.all.map(it => event[Int(it)].map(rank => it.word(rank)) else "?")
+  outcome = clashes.first()
+    else if reached == rows.size and not words.has("?") {
+      "it all fits"
+    } else {
+      "reaches {reached} of {rows.size}, no clash"
+    }
+
+  Shown { cells, verdict: "Supposing {wall.name(witness)} saw {words.join(", ")}: {outcome}" }
 }

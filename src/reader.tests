@@ -124,16 +124,21 @@ fn follow_branch(wall: Wall, grid: Grid, column: Int, from_row: Int) -> Place {
 
 fn cell_column(detail: Detail) -> Int { notebook_left + 13 + 9 * Int(detail) }
 
+// Returns the masks from the notebook's top row down.
+pub fn read_rows(wall: Wall, screen: Str) -> List<Place> {
+  grid = Grid(screen)
+  List.filled_by(
+    wall.masks.size,
+    at => tagged(wall, label_at(grid, name_column(grid, 2 + at), 2 + at).0),
+  )
+}
+
 // Returns the text of a mask's three cells, without its habit's sign.
 pub fn read_cells(wall: Wall, screen: Str, name: Str) -> List<Text> {
+  at = read_rows(wall, screen).find_where(place => wall.name(place) == name)
+    else panic("{name} isn't in the notebook")
   grid = Grid(screen)
-  for row in 2..2 + wall.masks.size {
-    if label_at(grid, name_column(grid, row), row).0.trim_suffix("*") == name {
-      return Detail.all.map(detail => grid.text(cell_column(detail), row, 8))
-    }
-  }
-
-  panic("{name} isn't in the notebook")
+  Detail.all.map(detail => grid.text(cell_column(detail), 2 + at, 8))
 }
 
 // Returns what a cell would hold if there were no theory on show.

@@ -3,12 +3,13 @@ import ./app { CaseNumber }
 import ./case { Case }
 import ./deal { deal }
 import ./game { Game }
-import ./player { Move, asking_everything, enter, random_moves }
-import ./reader { read_cells, read_notebook, read_pencil, read_speeches, read_wall }
+import ./model { supposing }
+import ./player { Move, asking_everything, enter, random_moves, with_gaps }
+import ./reader { read_cells, read_notebook, read_pencil, read_rows, read_speeches, read_wall }
 import ./rumor { Clue, Solution, spread }
 import ./samples { cat, fox, king, sample_case, sample_wall }
-import ./story { Detail, Story }
-import ./wall { Place, Question, Topic }
+import ./story { Detail, Sketch, Story }
+import ./wall { Place, Question, Topic, Wall }
 
 fn sample_app() -> App {
   App { level: :easy, number: 1, game: Game.new(sample_case()) }
@@ -605,6 +606,74 @@ fn near_miss(case: Case, edit rng: Rng) -> Solution {
   loop {
     guess.witness = rng.below(case.wall.masks.size)
     if case.wall.masks[guess.witness].is_suspect { return guess }
+  }
+}
+
+// Returns theories that are true or nearly so, among questions, hints and notes. Most arrows are
+// true, so that the story gets far.
+fn theorizing(case: Case, edit rng: Rng) -> List<Move> {
+  var moves = asking_everything(case.wall) + [:hint, :hint, :put_theory_away]
+  for place, account in case.rumor.accounts {
+    if account.teller is some(teller) { moves.push(:note_teller(place, teller)) }
+    if rng.below(3) == 0 {
+      moves.push(:note_teller(place, rng.below(case.wall.masks.size)))
+    }
+
+    if rng.below(3) == 0 {
+      moves.push(:note_detail(place, Detail.all[rng.below(3)], rng.below(5) + 1))
+    }
+  }
+
+  rng.shuffle(edit moves)
+  for at in [moves.size, rng.below(moves.size), rng.below(moves.size), rng.below(moves.size), 0] {
+    guess = if rng.below(3) == 0 { case.rumor.solution } else { near_miss(case, edit rng) }
+    moves.insert(at, :suppose(guess.witness, with_gaps(guess.event, edit rng)))
+  }
+
+  moves + [:hint]
+}
+
+fn expect_theory_on(screen: Str, bare: Str, wall: Wall, witness: Place, event: Sketch) {
+  rows = read_rows(wall, bare)
+  ink = read_notebook(wall, bare).keys()
+  shown = supposing(wall, ink, read_pencil(wall, bare).keys(), rows, witness, event)
+  expect verdict_on(screen) == shown.verdict and read_rows(wall, screen) == rows
+  for place in rows {
+    name = wall.name(place)
+    before = read_cells(wall, bare, name)
+    expect read_cells(wall, screen, name)
+      == Detail.all.map(detail => shown.cells.get((place, detail)) else before[Int(detail)])
+  }
+}
+
+// The model is given only what's on the screen of a second player, who never supposes anything.
+test "a theory's cells and verdict are what a slow model makes of the screen" (
+  level: Level,
+  number: CaseNumber,
+  seed: Int,
+) {
+  set_time_limit(120s)
+  case = deal(level, number)
+  var app = App.new(level, number), rng = random.new(seed), held: (Place, Sketch)? = none
+  var other = copy app
+  for move in theorizing(case, edit rng) {
+    enter(edit app, move.line(case.wall))
+    if move is not :suppose(_, _) | :put_theory_away { enter(edit other, move.line(case.wall)) }
+    expect app.game == other.game and app.pencil == other.pencil
+
+    cleared = app.game.notebook.filter(clue => clue.reply is :told_by(_)).map(clue => clue.place)
+    if move is :suppose(witness, event) and not cleared.has(witness) { held = (witness, event) }
+    if move is :put_theory_away or (held is some((witness, _)) and cleared.has(witness)) {
+      held = none
+    }
+
+    (screen, bare) = (screen_after("", app), screen_after("", other))
+    if held is some((witness, event)) {
+      expect_theory_on(screen, bare, case.wall, witness, event)
+    } else {
+      expect verdict_on(screen) == verdict_on(bare)
+      expect screen.lines()[..level.rows * 6] == bare.lines()[..level.rows * 6]
+    }
   }
 }
 
