@@ -88,8 +88,26 @@ pub fn Sketch.whole(self) -> Story? {
   Story { thief: try @thief, loot: try @loot, hour: try @hour }
 }
 
+// Whether the story is one way to fill the gaps.
+pub spec fn Sketch.allows(self, story: Story) -> Bool {
+  (@thief is none or @thief == some(story.thief))
+    and (@loot is none or @loot == some(story.loot))
+    and (@hour is none or @hour == some(story.hour))
+}
+
+pub spec fn Sketch.has_same_gaps(self, other: Sketch) -> Bool {
+  (@thief is none) == (other.thief is none)
+    and (@loot is none) == (other.loot is none)
+    and (@hour is none) == (other.hour is none)
+}
+
 // A gap stays a gap.
 pub fn Habit.retell_sketch(self, heard: Sketch) -> Sketch {
+  claim result.has_same_gaps(heard)
+  claim every story: Story, told: Story {
+    if heard.allows(story) and is_retelling(self, story, told) { result.allows(told) }
+  }
+
   told = @quirk.apply(heard.rank(@detail) else return heard)
   match @detail {
     :thief => Sketch { ..heard, thief: told }

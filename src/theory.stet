@@ -1,6 +1,9 @@
 // Follows the player's theory along the arrows on the wall. It's given clues and never the rumor,
 // so it can't give anything away.
-import ./rumor { Clue, rank_of, teller_of }
+part soundness
+
+import ./deduce { fits }
+import ./rumor { Account, Clue, Rumor, Solution, is_honest, rank_of, teller_of }
 import ./story { Detail, Rank, Sketch }
 import ./wall { Place, Wall }
 
@@ -14,13 +17,46 @@ pub data Version { story: Sketch, distance: Size }
 // where they can be, and `versions` has none for each mask that it doesn't reach.
 pub data Trial { theory: Theory, versions: List<Version?> }
 
+// Whether a mask has what the suspect supposes, or else what its habit makes of its teller's
+// version.
+spec fn is_passed_on(
+  wall: Wall,
+  clues: [Clue],
+  pencil: [Clue],
+  theory: Theory,
+  versions: [Version?],
+  place: Int,
+) -> Bool {
+  0 <= place < versions.size == wall.masks.size and match versions[place] {
+    none => place != theory.witness
+    some(told) if place == theory.witness => told.story == theory.event and told.distance == 0
+    some(told) => arrow_to(clues, pencil, place) is some(teller)
+      and teller < versions.size
+      and wall.masks[place].is_beside(wall.masks[teller])
+      and versions[teller] is some(heard)
+      and told.distance == heard.distance + 1
+      and told.story == wall.masks[place].habit.retell_sketch(heard.story)
+      and told.story.has_same_gaps(theory.event)
+  }
+}
+
 pub fn follow(wall: Wall, clues: [Clue], pencil: [Clue], supposed: Theory) -> Trial {
   require supposed.witness < wall.masks.size
+
+  claim result.theory.witness == supposed.witness and result.versions.size == wall.masks.size
+  claim every place in 0..wall.masks.size {
+    is_passed_on(wall, clues, pencil, result.theory, result.versions, place)
+  }
 
   theory = supposed.filled_in(clues)
   var versions = List<Version?>.filled(wall.masks.size, none)
   versions[theory.witness] = Version { story: theory.event, distance: 0 }
   while next_telling(wall, clues, pencil, versions) is some((listener, heard)) {
+    invariant versions.size == wall.masks.size
+    invariant every place in 0..wall.masks.size {
+      is_passed_on(wall, clues, pencil, theory, versions, place)
+    }
+
     story = wall.masks[listener].habit.retell_sketch(heard.story)
     versions[listener] = Version { story, distance: heard.distance + 1 }
   }

@@ -1,0 +1,101 @@
+// Proofs that a theory's verdict doesn't mislead the player. Nothing calls these functions.
+part of theory
+
+// Whether these are true replies, and none is the eyewitness owning up.
+pub spec fn is_notebook_of(wall: Wall, clues: [Clue], truth: Rumor) -> Bool {
+  fits(wall, clues, truth) and every clue in clues { clue.reply is not :saw_it }
+}
+
+// If it all fits, there's a rumor in which that eyewitness and event give every reply.
+pub fn it_all_fits_is_never_wrong(
+  wall: Wall,
+  clues: [Clue],
+  pencil: [Clue],
+  rows: [Place],
+  supposed: Theory,
+  truth: Rumor,
+) -> ProofOnly<Bool> fails nothing {
+  proved require is_notebook_of(wall, clues, truth)
+  proved require supposed.witness < wall.masks.size and wall.masks[supposed.witness].is_suspect
+  proved require teller_of(clues, supposed.witness) is none
+
+  claim result
+
+  trial = follow(wall, clues, pencil, supposed)
+  if trial.finding(clues, rows) is not :all_fits { return proof_only(true) }
+  event = trial.theory.event.whole() else return proof_only(false)
+  solution = Solution { witness: supposed.witness, event }
+  var accounts = List<Account>()
+  for place in 0..wall.masks.size {
+    version = trial.versions[place] else return proof_only(false)
+    story = version.story.whole() else return proof_only(false)
+    teller = if place == supposed.witness { none } else { arrow_to(clues, pencil, place) }
+    accounts.push(Account { teller, story, turn: version.distance })
+  }
+
+  proof_only(fits(wall, clues, Rumor { solution, accounts }))
+}
+
+// The true answer may have details left out, and any words may be in pencil. Arrows have to be
+// true.
+pub fn the_true_answer_never_clashes(
+  wall: Wall,
+  clues: [Clue],
+  pencil: [Clue],
+  rows: [Place],
+  supposed: Theory,
+  truth: Rumor,
+) -> ProofOnly<Bool> fails nothing {
+  proved require fits(wall, clues, truth)
+  proved require supposed.witness == truth.solution.witness
+    and supposed.event.allows(truth.solution.event)
+  proved require every place in 0..wall.masks.size {
+    if place != supposed.witness and arrow_to(clues, pencil, place) is some(teller) {
+      truth.accounts[place].teller == some(teller)
+    }
+  }
+
+  claim result
+
+  trial = follow(wall, clues, pencil, supposed)
+  prove every place in 0..wall.masks.size {
+    if trial.versions[place] is some(version) { version.story.allows(truth.accounts[place].story) }
+  } by {
+    is_true_version(wall, clues, pencil, trial, truth, place)
+  }
+
+  finding = trial.finding(clues, rows)
+  proof_only(finding is not :clash(_))
+}
+
+proof fn is_true_version(
+  wall: Wall,
+  clues: [Clue],
+  pencil: [Clue],
+  trial: Trial,
+  truth: Rumor,
+  place: Place,
+) {
+  require truth.follows_rules(wall), place < wall.masks.size
+  require trial.theory.witness == truth.solution.witness,
+    trial.theory.event.allows(truth.solution.event)
+  require every at in 0..wall.masks.size {
+    is_passed_on(wall, clues, pencil, trial.theory, trial.versions, at)
+  }
+
+  require every at in 0..wall.masks.size {
+    if at != trial.theory.witness and arrow_to(clues, pencil, at) is some(teller) {
+      truth.accounts[at].teller == some(teller)
+    }
+  }
+
+  claim if trial.versions[place] is some(version) {
+    version.story.allows(truth.accounts[place].story)
+  }
+
+  decreases truth.accounts[place].turn
+
+  if truth.accounts[place].teller is some(teller) {
+    is_true_version(wall, clues, pencil, trial, truth, teller)
+  }
+}
