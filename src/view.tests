@@ -275,6 +275,17 @@ test "a penciled arrow at the suspect is ignored, but a hint's ends the theory" 
   expect rows[20] == "King had it from Imp, so it didn't see it." and rows[12].starts_with("── ")
 }
 
+test "of two clashes that are as near, the verdict names the higher in the notebook" {
+  // Pig comes first on the wall, but Imp is above it in the notebook until Pig names its teller.
+  var app = App.new(:easy, 1)
+  for line in ["pig loot", "imp loot", "note pig king", "note imp king"] {
+    _ = play(edit app, line)
+  }
+
+  expect verdict_on(play(edit app, "suppose king wig")).ends_with(": Imp would say wig, not pearl")
+  expect verdict_on(play(edit app, "pig who")).ends_with(": Pig would say wig, not pearl")
+}
+
 test "a theory keeps up with notes and replies" {
   var app = App.new(:hard, 7)
   for line in ["note pig owl", "note owl pig"] { _ = play(edit app, line) }
