@@ -1,7 +1,7 @@
 // The state of the interface, and what each typed line does to it. It knows nothing of the screen.
 import ./command { Command }
 import ./deal { Level }
-import ./game { Game, max_accusations }
+import ./game { Game, look_alike, max_accusations }
 import ./rumor { Clue, Solution, teller_of }
 import ./speech
 import ./theory { Theory, Trial, follow }
@@ -139,6 +139,19 @@ pub fn App.enter_line(edit self) {
       and (meant is some(:hint) or @game.has_had_hint == before.has_had_hint)
   }
 
+  // Supposing is free, as above, and leaves the pencil marks alone too. Nothing else changes the
+  // theory, and nor does a line that's refused.
+  claim if understood(before.wall(), old @typed) returns meant {
+    (meant is some(:note(_)) or @pencil == old @pencil)
+      and (@theory == old @theory or match meant {
+        some(:suppose(theory)) => @theory == theory
+          and before.wall().masks[theory.witness].is_suspect
+          and teller_of(before.notebook, theory.witness) is none
+        some(:put_theory_away) => @theory is none
+        else => false
+      })
+  }
+
   // No question or accusation is dropped.
   claim if understood(before.wall(), old @typed) returns meant {
     (old @typed).is_blank() or before.is_over() or is_carried_out(before, @game, meant)
@@ -250,6 +263,14 @@ pub fn App.trial_on_show(self) -> Trial? {
   theory = try @theory
   if @game.is_over() or teller_of(@game.notebook, theory.witness) is not none { return none }
   follow(@game.wall(), @game.notebook, @pencil, theory)
+}
+
+// Two games that the player can't tell apart give a theory the same trial, whichever it's true of.
+pub proof fn a_theory_tells_nothing(a: App, b: App) {
+  require look_alike(a.game, b.game), a.pencil == b.pencil, a.theory == b.theory
+  require if a.theory is some(theory) { theory.witness < a.game.wall().masks.size }
+
+  claim a.trial_on_show() == b.trial_on_show()
 }
 
 fn App.hint(edit self) {
