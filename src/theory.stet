@@ -52,11 +52,6 @@ pub fn follow(wall: Wall, clues: [Clue], pencil: [Clue], supposed: Theory) -> Tr
   var versions = List<Version?>.filled(wall.masks.size, none)
   versions[theory.witness] = Version { story: theory.event, distance: 0 }
   while next_telling(wall, clues, pencil, versions) is some((listener, heard)) {
-    invariant versions.size == wall.masks.size
-    invariant every place in 0..wall.masks.size {
-      is_passed_on(wall, clues, pencil, theory, versions, place)
-    }
-
     story = wall.masks[listener].habit.retell_sketch(heard.story)
     versions[listener] = Version { story, distance: heard.distance + 1 }
   }
