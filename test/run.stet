@@ -7,10 +7,12 @@ import tasks
 import extra/tui
 
 // The keys to type, and what the screen should then show.
-const moves: [(Str, Str); 9] = [
+const moves: [(Str, Str); 11] = [
   ("\r", "asked 0"),
   ("Sun, who told you?\r", "I had it from Imp."),
   ("imp thief\r", "It was a baker."),
+  ("suppose imp guard brush noon\r", "Imp would say guard, not baker"),
+  ("sup imp\r", "3 baker✓"),
   ("hint\r", "Try asking"),
   ("help\r3", "Leave hard case 1 unfinished?  y leave  n back to the case"),
   ("n", "asked 2"),
