@@ -19,6 +19,7 @@ The eyewitness tells the truth, and hides among the suspects (`*`), which won't 
 | `fox all` | ask about each detail that Fox will talk about |
 | `fox who` | ask who told Fox |
 | `note fox wig`, `note fox goat` | pencil in a guess at what Fox heard, or which neighbor told it. The same note again rubs it out |
+| `suppose imp baker noon` | try out a theory, for free. `suppose` alone puts it away |
 | `accuse imp baker brush noon` | name the eyewitness and the event. You have three tries |
 | `hint` | get a nudge. If it lets slip who told a suspect, that goes in your notebook, in ink |
 | `help`, `new`, `quit` | see the rules, choose another case, or leave. The first two open a page that asks before it drops a case that you've worked on |
@@ -26,6 +27,22 @@ The eyewitness tells the truth, and hides among the suspects (`*`), which won't 
 Words can be cut short, as in `f w`, and `Fox, who told you?` works too. Up brings back a line, and Esc clears it. You get a star for solving the case, one for staying within par, and one for being right the first time with no hints. Par is revealed at the end. Until then, `par 10+` means that it's at least 10.
 
 "Heard enough" in the title means that only one answer fits your notebook, and that you can find it by following the story outward from each suspect. It's never early, but it can come several questions after a sharp player could know the answer. So waiting for it can cost you the star for par.
+
+### Trying out a theory
+`suppose`, or `sup`, takes a suspect and any of the thief, the loot and the hour. A detail that you leave out is what the suspect has told you in ink, now or later, and is otherwise unknown. The notebook follows that story along the wall's arrows, inked or penciled, and applies each mask's habit. For each mask that it reaches and each known detail, it shows:
+
+    3 baker✓   your reply agrees
+    3 baker✗   your reply clashes
+    3?baker    what the mask would say, and you can still ask
+    3·baker    what it would say, but it won't tell
+
+A penciled word stays on show, and is neither used nor checked. The legend gives way to a verdict, which keeps up as you ask, note and take hints:
+
+    Supposing Imp saw baker, pearl, tea: Sun would say tea, not dawn
+    Supposing Imp saw baker, pearl, dawn: it all fits
+    Supposing Imp saw baker, pearl, ?: reaches 3 of 6, no clash
+
+The first names the clash that's nearest the suspect, which may come of a wrong penciled arrow. The second needs every mask reached and all three details known. It means that the theory could be right, and others may fit too until you've asked more.
 
 ## What's proved
 The proofs are about calls that return. They don't rule out a panic or a hang.
@@ -39,7 +56,10 @@ The proofs are about calls that return. They don't rule out a panic or a hang.
 - Until the case is over, the game tells the interface nothing but what follows from the wall, your moves and the replies that you got. That includes "heard enough", the floor for par, and the verdict on a wrong accusation. The proof leaves out hints, which are chosen by looking at the rumor, and stops before the screen.
 - The interface asks, accuses or takes a hint only in the code that handles Enter on the typed line. So no preview or drawing can learn the answer by playing on with a copy of the game.
 - A hint never clears the eyewitness or names the wrong one, and the only reply that it lets slip is who told a suspect. That goes in the notebook, with nothing else, and adds nothing to your count. A question that it suggests is a new one that the mask will answer. It names the eyewitness only after clearing each of the other suspects.
-- If a case isn't over and holds a reply, a pencil mark, a used try or a hint, choosing another case or quitting from the `help` page only asks whether to leave. Going back changes nothing in the case. Which key does what is only tested.
+- When a theory about a suspect that no hint has cleared is found to fit it all, that eyewitness and event could have given every reply in your notebook. The true answer, whole or in part, is never found to clash along true arrows. These stop before the verdict is worded. That a theory reaches every mask that it should, and which clash is named, are only tested.
+- What a theory has each mask say, and whether it's on show, is the same in any two cases that have looked alike to you and have the same pencil marks.
+- A line that's read as `suppose` leaves your notebook, pencil marks, count, tries and stars alone. No other line replaces the theory, and nor does one about a mask that's been cleared or isn't a suspect.
+- If a case isn't over and holds a reply, a pencil mark, a used try, a hint or a theory on show, choosing another case or quitting from the `help` page only asks whether to leave. Going back changes nothing in the case. Which key does what is only tested.
 
 ## What's checked on every deal
 The dealer draws again until a case passes two checks. Each is proved never to pass a case that breaks its rule.
@@ -51,6 +71,7 @@ The dealer draws again until a case passes two checks. Each is proved never to p
 These use dealt cases of all three levels:
 
 - That the masks' words, the notebook's cells and branches and the wall's arrows say just what the list of clues does. They're read back off an 80 by 24 screen after each move of a generated game, and the drawings again once a case is solved. One such game takes every hint that clears a suspect, among notes about their tellers.
+- That a theory's cells and verdict are what a slow model makes of the rest of the screen, after each move of a generated game, and that it stays on show for as long as it should.
 - That each pencil mark shows until its own question is answered.
 - That the screen gives nothing away. Two cases on one wall have to look the same, colors and previews included, while the player avoids hints and whatever tells them apart. The compiler also keeps the interface from reading the rumor directly.
 - That each level's cases and pars are as they were, for eleven case numbers.
@@ -60,6 +81,6 @@ These use dealt cases of all three levels:
 
 In a sample case that's been worked on, each ASCII key and some others are pressed on each page. None may lose the case but Ctrl-C and a `y` that's asked for.
 
-Questions are built from a small grammar, and each has to be read as it's meant or not at all. Shortened words, rubbing out, the wording of hints and verdicts, and the other keys are tested on fixed examples.
+Questions are built from a small grammar, and each has to be read as it's meant or not at all. Shortened words, rubbing out, the wording of hints and verdicts, a theory's colors and refusals, and the other keys are tested on fixed examples.
 
 NOTES.md has the decisions that the spec left open.
