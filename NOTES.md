@@ -1,6 +1,7 @@
 # Notes
 
 ## Open questions about the spec
+- **Can it "all fit" when the theory's mask can't be the eyewitness?** The ticket gives a theory with "says" the same verdicts as one with "saw", but rule 10 outranks it. Such a mask heard the story from another, so it can reach the whole wall only along a wrong penciled arrow. Where a suspect would get "it all fits", it gets "reaches 6 of 6, no clash".
 - **What does the eyewitness say when it's asked who told it?** If it owned up, following the tellers back would solve every case. So a few masks in each case are *suspects*, which won't name a teller, and the eyewitness is one of them. Most masks also keep quiet about a detail. The questions that are left are the spec's "available questions", and the screen shows which they are.
 - **What's a candidate?** An eyewitness and an event, with any route by which the story could have spread. The player needn't name the route, so a case may leave part of it open.
 - **Are the habits secret?** No. Each is shown under its mask.
@@ -19,7 +20,8 @@
 9. **A level and a number always deal the same case,** with the same par, in every version.
 10. **"It all fits" is never wrong:** that eyewitness and event could have given every reply in my notebook. The true answer, along true arrows, never clashes.
 11. **A theory tells me only what follows from the wall, my notebook and my arrows,** whether or not it's right.
-12. **Supposing never changes my notebook, pencil marks, count, tries or stars.**
+12. **Supposing about any mask is free,** and never changes my notebook, pencil marks, count, tries or stars.
+13. **A theory about a suspect that no hint has cleared is about what it saw,** and reads so, whatever I've penciled and whether or not it's the eyewitness.
 
 ## Other rules that a player would notice
 - A line that asks about several details counts a question for each new one. A blurted detail is free. Who told a mask has to be asked on a line of its own. A line that's just a mask, `who`, and one or more of thief, loot, hour and all, in any order, is told so, for free. The owner has decided that other lists of topics, like `fox thief all`, stay refused with "Ask for thief, loot, hour, all or who".
@@ -32,11 +34,11 @@
 - A teller that a hint lets slip is in ink, and is drawn like any other, though the suspect keeps its `*`. It counts as no question, and nothing is blurted with it. Asking that suspect who told it is still refused, for free.
 - In the notebook, a mask that's more than six tellers down a chain starts again at the margin and names its teller, as in `Imp ←Owl`.
 - A reply hides a pencil mark on the same question, and a new note on it is refused. The game never checks pencil marks against the rumor. A theory follows the penciled arrows that are on show, and neither uses nor checks a penciled word.
-- A theory's words are read, and refused, as an accusation's are. A suspect that a hint has cleared is refused too, and a refused line leaves the theory as it was. `suppose` can be cut to `sup`, while `s` and `su` mean Sun.
-- A theory never guesses an arrow, and ignores a penciled one that points at its suspect. A mask passes on what the theory gives it, even where its reply disagrees.
-- Of several clashes, the verdict names the one that's fewest arrows from the suspect, then highest in the notebook, then leftmost.
-- A theory stays through `help` and a wrong accusation. It goes when a hint clears its suspect, or the case ends.
-- Like a note, `suppose` gets one row from the narrator and isn't echoed. Its preview has just the words that were typed, without those that the notebook fills in.
+- A theory's words are read, and refused, as an accusation's are, except that it asks for "a mask" if none is named, and skips "says" as well as "saw", so that its preview can be typed. Which of the two is typed makes no difference. A refused line leaves the theory as it was. `suppose` can be cut to `sup`, while `s` and `su` mean Sun.
+- A theory never guesses an arrow, and ignores any that points at its own mask, inked or penciled. A mask passes on what the theory gives it, even where its reply disagrees.
+- Of several clashes, the verdict names the one that's fewest arrows from the theory's mask, then highest in the notebook, then leftmost.
+- A theory stays through `help`, hints and a wrong accusation. It goes when the case ends.
+- Like a note, `suppose` gets one row from the narrator and isn't echoed. Its preview has just the words that were typed, without those that the notebook fills in. With none, it's "Suppose Echo saw it." or "Suppose Goat says it."
 - Every suspect talks about the same number of details, and never all three. In every case, each detail is told wrong by some mask that will talk about it.
 - A face has the same quirk in every case, but the detail that it applies to is dealt afresh.
 - The next case has the next number, and 0 follows the largest, 4294967295. Nothing is saved.
