@@ -145,8 +145,8 @@ pub fn App.enter_line(edit self) {
     (meant is some(:note(_)) or @pencil == old @pencil)
       and (@theory == old @theory or match meant {
         some(:suppose(theory)) => @theory == theory
-          and before.wall().masks[theory.witness].is_suspect
-          and teller_of(before.notebook, theory.witness) is none
+          and before.wall().masks[theory.source].is_suspect
+          and teller_of(before.notebook, theory.source) is none
         some(:put_theory_away) => @theory is none
         else => false
       })
@@ -239,7 +239,7 @@ fn App.note(edit self, clue: Clue) {
 
 fn App.suppose(edit self, theory: Theory) {
   wall = copy @game.wall()
-  witness = theory.witness
+  witness = theory.source
   if not wall.masks[witness].is_suspect { return @narrate(speech.not_a_suspect(wall, witness)) }
   if teller_of(@game.notebook, witness) is some(teller) {
     return @narrate("{wall.name(witness)} had it from {wall.name(teller)}, so it didn't see it.")
@@ -261,14 +261,14 @@ fn App.put_theory_away(edit self) {
 // the case ends.
 pub fn App.trial_on_show(self) -> Trial? {
   theory = try @theory
-  if @game.is_over() or teller_of(@game.notebook, theory.witness) is not none { return none }
+  if @game.is_over() or teller_of(@game.notebook, theory.source) is not none { return none }
   follow(@game.wall(), @game.notebook, @pencil, theory)
 }
 
 // Two games that the player can't tell apart give a theory the same trial, whichever it's true of.
 pub proof fn a_theory_tells_nothing(a: App, b: App) {
   require look_alike(a.game, b.game), a.pencil == b.pencil, a.theory == b.theory
-  require if a.theory is some(theory) { theory.witness < a.game.wall().masks.size }
+  require if a.theory is some(theory) { theory.source < a.game.wall().masks.size }
 
   claim a.trial_on_show() == b.trial_on_show()
 }

@@ -76,7 +76,7 @@ fn theory_after(lines: [Str]) -> Theory? { after(lines).trial_on_show()?.theory 
 
 test "a theory takes the place of any other, and suppose alone puts it away" {
   expect theory_after(["sup cat wig", "sup fox tea"])
-    == Theory { witness: fox, event: Sketch { hour: 3 } }
+    == Theory { source: fox, event: Sketch { hour: 3 } }
   expect theory_after(["sup cat wig", "sup"]) is none
   expect last_said(["sup cat wig", "sup"]) == "Put away."
   expect last_said(["sup"]) == "No theory is on show. Name a suspect to try one."
@@ -90,14 +90,14 @@ test "a refused theory is told what an accusation would be, and leaves the last 
   words = each("king child wig tea", "fox child giant", "fox banana", "fox c", "child", "saw")
   expect last_said(["suppose {words}"]) == last_said(["accuse {words}"])
   expect theory_after(["sup cat wig", "suppose {words}"])
-    == Theory { witness: cat, event: Sketch { loot: 3 } }
+    == Theory { source: cat, event: Sketch { loot: 3 } }
 }
 
 test "a theory goes when a hint clears its suspect, and that suspect is then refused" {
   asked: List<Str> = ["f a", "k a", "o a", "p a", "c a", "b a", "k w", "o w", "p w"]
   expect theory_after(asked + ["sup cat", "hint"]) is none
   expect last_said(asked + ["hint", "sup cat"]) == "Cat had it from Pig, so it didn't see it."
-  expect theory_after(asked + ["sup bat", "hint", "sup cat"])?.witness == bat
+  expect theory_after(asked + ["sup bat", "hint", "sup cat"])?.source == bat
 }
 
 test "a theory outlasts a wrong accusation, but not the case" {

@@ -201,14 +201,14 @@ fn parse_accusation(wall: Wall, words: [Str]) -> Command {
 }
 
 fn parse_theory(wall: Wall, words: [Str]) -> Command {
-  (witness, values) = witness_and_values(wall, words)
+  (source, values) = witness_and_values(wall, words)
   event = Sketch {
     thief: optional_value(values, :thief),
     loot: optional_value(values, :loot),
     hour: optional_value(values, :hour),
   }
 
-  :suppose(Theory { witness, event })
+  :suppose(Theory { source, event })
 }
 
 fn witness_and_values(wall: Wall, words: [Str]) -> (Place, List<Meaning>) {

@@ -44,12 +44,12 @@ test "an accusation takes its details in any order" {
 test "a theory takes any of the details, in any order" (event: Sketch) {
   var words = Detail.all.filter_map(detail => event.rank(detail).map(rank => detail.word(rank)))
   if each(false, true) { words.reverse() }
-  expect parsed("suppose cat {words.join(" ")}") == :suppose(Theory { witness: cat, event })
+  expect parsed("suppose cat {words.join(" ")}") == :suppose(Theory { source: cat, event })
 }
 
 test "a theory skips the small words of an accusation" {
   expect parsed("Suppose Fox saw a child at teatime?")
-    == :suppose(Theory { witness: fox, event: Sketch { thief: 2, hour: 3 } })
+    == :suppose(Theory { source: fox, event: Sketch { thief: 2, hour: 3 } })
 }
 
 test "suppose can be cut to sup, and anything shorter is Sun" {

@@ -44,7 +44,7 @@ fn notebook_with_theory() -> Frame {
     Clue { place: pig, reply: :told_by(fox) },
     Clue { place: pig, reply: :heard(:thief, 1) },
   ]
-  theory = Theory { witness: fox, event: Sketch { thief: 4, loot: 4 } }
+  theory = Theory { source: fox, event: Sketch { thief: 4, loot: 4 } }
   var frame = Frame.new((columns, min_height(sample_wall())))
   draw(edit frame, sample_wall(), clues, pencil, follow(sample_wall(), clues, pencil, theory))
   frame

@@ -16,20 +16,20 @@ pub fn it_all_fits_is_never_wrong(
   truth: Rumor,
 ) -> ProofOnly<Bool> fails nothing {
   proved require is_notebook_of(wall, clues, truth)
-  proved require supposed.witness < wall.masks.size and wall.masks[supposed.witness].is_suspect
-  proved require teller_of(clues, supposed.witness) is none
+  proved require supposed.source < wall.masks.size and wall.masks[supposed.source].is_suspect
+  proved require teller_of(clues, supposed.source) is none
 
   claim result
 
   trial = follow(wall, clues, pencil, supposed)
   if trial.finding(clues, rows) is not :all_fits { return proof_only(true) }
   event = trial.theory.event.whole() else return proof_only(false)
-  solution = Solution { witness: supposed.witness, event }
+  solution = Solution { witness: supposed.source, event }
   var accounts = List<Account>()
   for place in 0..wall.masks.size {
     version = trial.versions[place] else return proof_only(false)
     story = version.story.whole() else return proof_only(false)
-    teller = if place == supposed.witness { none } else { arrow_to(clues, pencil, place) }
+    teller = if place == supposed.source { none } else { arrow_to(clues, pencil, place) }
     accounts.push(Account { teller, story, turn: version.distance })
   }
 
@@ -47,10 +47,10 @@ pub fn the_true_answer_never_clashes(
   truth: Rumor,
 ) -> ProofOnly<Bool> fails nothing {
   proved require fits(wall, clues, truth)
-  proved require supposed.witness == truth.solution.witness
+  proved require supposed.source == truth.solution.witness
     and supposed.event.allows(truth.solution.event)
   proved require every place in 0..wall.masks.size {
-    if place != supposed.witness and arrow_to(clues, pencil, place) is some(teller) {
+    if place != supposed.source and arrow_to(clues, pencil, place) is some(teller) {
       truth.accounts[place].teller == some(teller)
     }
   }
@@ -77,14 +77,14 @@ proof fn is_true_version(
   place: Place,
 ) {
   require truth.follows_rules(wall), place < wall.masks.size
-  require trial.theory.witness == truth.solution.witness,
+  require trial.theory.source == truth.solution.witness,
     trial.theory.event.allows(truth.solution.event)
   require every at in 0..wall.masks.size {
     is_passed_on(wall, clues, pencil, trial.theory, trial.versions, at)
   }
 
   require every at in 0..wall.masks.size {
-    if at != trial.theory.witness and arrow_to(clues, pencil, at) is some(teller) {
+    if at != trial.theory.source and arrow_to(clues, pencil, at) is some(teller) {
       truth.accounts[at].teller == some(teller)
     }
   }

@@ -69,7 +69,7 @@ pub fn not_a_suspect(wall: Wall, place: Place) -> Text {
 
 fn supposition(wall: Wall, theory: Theory) -> Text {
   words = Detail.all.filter_map(detail => theory.event.rank(detail).map(rank => detail.word(rank)))
-  "Suppose {wall.name(theory.witness)} saw {if words.is_empty() { "it" } else { words.join(", ") }}."
+  "Suppose {wall.name(theory.source)} saw {if words.is_empty() { "it" } else { words.join(", ") }}."
 }
 
 pub fn verdict(wall: Wall, theory: Theory, finding: Finding) -> Text {
@@ -86,7 +86,7 @@ pub fn verdict(wall: Wall, theory: Theory, finding: Finding) -> Text {
     :no_clash(reached) => "reaches {reached} of {wall.masks.size}, no clash"
   }
 
-  "Supposing {wall.name(theory.witness)} saw {words.join(", ")}: {outcome}"
+  "Supposing {wall.name(theory.source)} saw {words.join(", ")}: {outcome}"
 }
 
 table question(topic: Topic) -> Str {

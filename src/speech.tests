@@ -25,6 +25,6 @@ test "the longest verdicts fit on a row of 80" {
   wall = deal(:hard, 7).wall
   place = wall.masks.find_max_by(mask => mask.face.title.size) else panic("the wall is empty")
   clash = Clash { place, detail: :thief, supposed: 1, replied: 2 }
-  theory = Theory { witness: place, event: Sketch { thief: 1, loot: 2, hour: 5 } }
+  theory = Theory { source: place, event: Sketch { thief: 1, loot: 2, hour: 5 } }
   expect verdict(wall, theory, each(Finding.clash(clash), :all_fits, :no_clash(12))).size <= 80
 }

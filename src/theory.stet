@@ -7,18 +7,18 @@ import ./rumor { Account, Clue, Rumor, Solution, is_honest, rank_of, teller_of }
 import ./story { Detail, Rank, Sketch }
 import ./wall { Place, Wall }
 
-// What the player supposes that a suspect saw.
-pub data Theory { witness: Place, event: Sketch }
+// What the player supposes that one mask, the source, tells.
+pub data Theory { source: Place, event: Sketch }
 
-// What a mask would say under a theory, and how many arrows it is from the suspect.
+// What a mask would say under a theory, and how many arrows it is from the source.
 pub data Version { story: Sketch, distance: Size }
 
 // A theory that has been followed as far as the arrows go. Its gaps are filled from the notebook
 // where they can be, and `versions` has none for each mask that it doesn't reach.
 pub data Trial { theory: Theory, versions: List<Version?> }
 
-// Whether a mask has what the suspect supposes, or else what its habit makes of its teller's
-// version.
+// Whether a mask is the source and has what's supposed, or else has what its habit makes of its
+// teller's version.
 spec fn is_passed_on(
   wall: Wall,
   clues: [Clue],
@@ -28,8 +28,8 @@ spec fn is_passed_on(
   place: Int,
 ) -> Bool {
   0 <= place < versions.size == wall.masks.size and match versions[place] {
-    none => place != theory.witness
-    some(told) if place == theory.witness => told.story == theory.event and told.distance == 0
+    none => place != theory.source
+    some(told) if place == theory.source => told.story == theory.event and told.distance == 0
     some(told) => arrow_to(clues, pencil, place) is some(teller)
       and teller < versions.size
       and wall.masks[place].is_beside(wall.masks[teller])
@@ -41,16 +41,16 @@ spec fn is_passed_on(
 }
 
 pub fn follow(wall: Wall, clues: [Clue], pencil: [Clue], supposed: Theory) -> Trial {
-  require supposed.witness < wall.masks.size
+  require supposed.source < wall.masks.size
 
-  claim result.theory.witness == supposed.witness and result.versions.size == wall.masks.size
+  claim result.theory.source == supposed.source and result.versions.size == wall.masks.size
   claim every place in 0..wall.masks.size {
     is_passed_on(wall, clues, pencil, result.theory, result.versions, place)
   }
 
   theory = supposed.filled_in(clues)
   var versions = List<Version?>.filled(wall.masks.size, none)
-  versions[theory.witness] = Version { story: theory.event, distance: 0 }
+  versions[theory.source] = Version { story: theory.event, distance: 0 }
   while next_telling(wall, clues, pencil, versions) is some((listener, heard)) {
     story = wall.masks[listener].habit.retell_sketch(heard.story)
     versions[listener] = Version { story, distance: heard.distance + 1 }
@@ -59,19 +59,19 @@ pub fn follow(wall: Wall, clues: [Clue], pencil: [Clue], supposed: Theory) -> Tr
   Trial { theory, versions }
 }
 
-// A detail that's left out is what the suspect has said.
+// A detail that's left out is what the source has said.
 fn Theory.filled_in(self, clues: [Clue]) -> Theory {
   event = Sketch {
-    thief: @event.thief else rank_of(clues, @witness, :thief),
-    loot: @event.loot else rank_of(clues, @witness, :loot),
-    hour: @event.hour else rank_of(clues, @witness, :hour),
+    thief: @event.thief else rank_of(clues, @source, :thief),
+    loot: @event.loot else rank_of(clues, @source, :loot),
+    hour: @event.hour else rank_of(clues, @source, :hour),
   }
 
-  Theory { witness: @witness, event }
+  Theory { source: @source, event }
 }
 
 // Returns a mask that isn't reached yet, and what it hears along an arrow from a neighbor that is.
-// The suspect is reached from the start, so an arrow that points at it is never taken.
+// The source is reached from the start, so an arrow that points at it is never taken.
 fn next_telling(
   wall: Wall,
   clues: [Clue],
@@ -106,7 +106,7 @@ pub data Clash { place: Place, detail: Detail, supposed: Rank, replied: Rank }
 
 pub type Finding = clash(Clash) | all_fits | no_clash(reached: Size)
 
-// Picks the clash that's fewest arrows from the suspect, then highest in the notebook, then
+// Picks the clash that's fewest arrows from the source, then highest in the notebook, then
 // leftmost. `rows` has the masks in the notebook's order.
 pub fn Trial.finding(self, clues: [Clue], rows: [Place]) -> Finding {
   clashes = clues.filter_map(clue => @clash_with(clue))

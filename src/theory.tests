@@ -9,7 +9,7 @@ fn said(place: Place, detail: Detail, rank: Rank) -> Clue {
 }
 
 fn from_fox(event: Sketch, clues: [Clue], pencil: [Clue] = []) -> Trial {
-  follow(sample_wall(), clues, pencil, Theory { witness: fox, event })
+  follow(sample_wall(), clues, pencil, Theory { source: fox, event })
 }
 
 // The masks are Fox, King, Owl, Pig, Cat and Bat, and 0 means that it has nothing to say.
