@@ -10,12 +10,18 @@ import ./wall { Place, Wall }
 // What the player supposes that one mask, the source, tells.
 pub data Theory { source: Place, event: Sketch }
 
+// Whether the player knows that this mask only heard the story: it isn't a suspect, or a hint has
+// let slip its teller.
+pub fn is_hearsay(wall: Wall, clues: [Clue], place: Place) -> Bool {
+  not wall.masks[place].is_suspect or teller_of(clues, place) is not none
+}
+
 // What a mask would say under a theory, and how many arrows it is from the source.
 pub data Version { story: Sketch, distance: Size }
 
 // A theory that has been followed as far as the arrows go. Its gaps are filled from the notebook
 // where they can be, and `versions` has none for each mask that it doesn't reach.
-pub data Trial { theory: Theory, versions: List<Version?> }
+pub data Trial { theory: Theory, is_hearsay: Bool, versions: List<Version?> }
 
 // Whether a mask is the source and has what's supposed, or else has what its habit makes of its
 // teller's version.
@@ -56,7 +62,7 @@ pub fn follow(wall: Wall, clues: [Clue], pencil: [Clue], supposed: Theory) -> Tr
     versions[listener] = Version { story, distance: heard.distance + 1 }
   }
 
-  Trial { theory, versions }
+  Trial { theory, is_hearsay: is_hearsay(wall, clues, theory.source), versions }
 }
 
 // A detail that's left out is what the source has said.
@@ -112,8 +118,10 @@ pub fn Trial.finding(self, clues: [Clue], rows: [Place]) -> Finding {
   clashes = clues.filter_map(clue => @clash_with(clue))
   if clashes.min_by(it => @priority(it, rows)) is some(first) { return :clash(first) }
   reached = @versions.count(version => version is not none)
-  if reached == @versions.size and @theory.event.whole() is not none { return :all_fits }
-  :no_clash(reached)
+  is_complete = reached == @versions.size and @theory.event.whole() is not none
+
+  // Hearsay reaches every mask only along a wrong arrow, since nobody told the eyewitness.
+  if is_complete and not @is_hearsay { :all_fits } else { :no_clash(reached) }
 }
 
 fn Trial.clash_with(self, clue: Clue) -> Clash? {

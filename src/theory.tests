@@ -56,6 +56,14 @@ test "an arrow at the suspect, one that ink hides and a loop lead nowhere" {
   expect trial.column(:thief) == [2, 3, 0, 0, 0, 0]
 }
 
+test "hearsay starts as it stands, and an inked arrow at its source is ignored" {
+  clues = [arrow(fox, king), arrow(king, owl)]
+  theory = Theory { source: king, event: Sketch { thief: 2 } }
+  expect follow(sample_wall(), clues, [], theory).column(:thief) == [0, 2, 2, 0, 0, 0]
+  expect follow(sample_wall(), clues, [arrow(king, fox)], theory).column(:thief)
+    == [4, 2, 2, 0, 0, 0]
+}
+
 const true_arrows: List<Clue> = [
   arrow(fox, king),
   arrow(king, owl),
@@ -76,6 +84,19 @@ test "it all fits only once every mask is reached and every detail is known" {
   expect found(Sketch { thief: 2, loot: 4 }, true_arrows) == :no_clash(6)
   expect found(true_event, true_arrows[..4]) == :no_clash(5)
   expect found(true_event, []) == :no_clash(1)
+}
+
+// The penciled arrows lead to every mask, from either King or Cat.
+fn found_from(source: Place, clues: [Clue]) -> Finding {
+  pencil = [fox, owl, cat].map(it => arrow(king, it)) + [king, pig, bat].map(it => arrow(cat, it))
+  trial = follow(sample_wall(), clues, pencil, Theory { source, event: true_event })
+  trial.finding(clues, [fox, king, owl, pig, cat, bat])
+}
+
+test "it never all fits from a mask that isn't a suspect, or that a hint has cleared" {
+  expect found_from(cat, []) == :all_fits
+  expect found_from(cat, [arrow(pig, cat)]) == :no_clash(6)
+  expect found_from(king, []) == :no_clash(6)
 }
 
 test "only a reply about a known detail, from a mask that's reached, can clash" {
