@@ -2,7 +2,7 @@
 import ./command { Command }
 import ./deal { Level }
 import ./game { Game, look_alike, max_accusations }
-import ./rumor { Clue, Solution, teller_of }
+import ./rumor { Clue, Solution }
 import ./speech
 import ./theory { Theory, Trial, follow }
 import ./wall { Place, Question, Topic, Wall }
@@ -25,7 +25,7 @@ pub data App {
   game: Game,
   // The player's own guesses, which may be wrong. No two are about the same question.
   pencil: List<Clue> = [],
-  // The latest theory, which may have gone off show since.
+  // It's on show until the case is over.
   theory: Theory? = none,
   dialogue: List<Line> = [],
   typed: Text = "",
@@ -90,7 +90,7 @@ pub fn App.speaking(self) -> Place? {
 // What the line would do if it were entered now.
 pub fn App.preview(self) -> Text {
   typed = command.parse(@game.wall(), @typed) catch _ { return "" }
-  speech.spelled_out(@game.wall(), typed)
+  speech.spelled_out(@game.wall(), @game.notebook, typed)
 }
 
 // Returns none for a line that isn't understood.
@@ -145,8 +145,6 @@ pub fn App.enter_line(edit self) {
     (meant is some(:note(_)) or @pencil == old @pencil)
       and (@theory == old @theory or match meant {
         some(:suppose(theory)) => @theory == theory
-          and before.wall().masks[theory.source].is_suspect
-          and teller_of(before.notebook, theory.source) is none
         some(:put_theory_away) => @theory is none
         else => false
       })
@@ -188,7 +186,8 @@ pub fn App.enter_line(edit self) {
 }
 
 fn App.echo(edit self, typed: Command) {
-  @dialogue.push(Line { speaker: :player, text: speech.spelled_out(@game.wall(), typed) })
+  text = speech.spelled_out(@game.wall(), @game.notebook, typed)
+  @dialogue.push(Line { speaker: :player, text })
 }
 
 fn App.ask(edit self, place: Place, topics: [Topic]) {
@@ -238,13 +237,6 @@ fn App.note(edit self, clue: Clue) {
 }
 
 fn App.suppose(edit self, theory: Theory) {
-  wall = copy @game.wall()
-  witness = theory.source
-  if not wall.masks[witness].is_suspect { return @narrate(speech.not_a_suspect(wall, witness)) }
-  if teller_of(@game.notebook, witness) is some(teller) {
-    return @narrate("{wall.name(witness)} had it from {wall.name(teller)}, so it didn't see it.")
-  }
-
   @theory = theory
   @narrate("The notebook follows your theory. Type \"suppose\" alone to put it away.")
 }
@@ -257,11 +249,10 @@ fn App.put_theory_away(edit self) {
   )
 }
 
-// The theory as the notebook and the arrows now stand. It goes when a hint clears its suspect, or
-// the case ends.
+// The theory as the notebook and the arrows now stand. It goes when the case ends.
 pub fn App.trial_on_show(self) -> Trial? {
   theory = try @theory
-  if @game.is_over() or teller_of(@game.notebook, theory.source) is not none { return none }
+  if @game.is_over() { return none }
   follow(@game.wall(), @game.notebook, @pencil, theory)
 }
 

@@ -65,7 +65,7 @@ test "a blurted detail is free, wherever it comes in the line" {
 test "what a line is spelled out as can be typed, and means the same" {
   line = each("k t", "k l", "k h", "k w", "k a", "a f ch p no", "sup f", "sup f t ch")
   typed = command.parse(sample_wall(), line)
-  spelled = speech.spelled_out(sample_wall(), typed)
+  spelled = speech.spelled_out(sample_wall(), [], typed)
   expect command.parse(
     sample_wall(),
     if typed is :accuse(_) { "accuse {spelled}" } else { spelled },
@@ -87,17 +87,24 @@ test "a theory takes in what its suspect says later" {
 }
 
 test "a refused theory is told what an accusation would be, and leaves the last one on show" {
-  words = each("king child wig tea", "fox child giant", "fox banana", "fox c", "child", "saw")
+  words = each(
+    "king child giant",
+    "king banana",
+    "fox child giant",
+    "fox banana",
+    "fox c",
+    "child",
+    "saw",
+  )
   expect last_said(["suppose {words}"]) == last_said(["accuse {words}"])
   expect theory_after(["sup cat wig", "suppose {words}"])
     == Theory { source: cat, event: Sketch { loot: 3 } }
 }
 
-test "a theory goes when a hint clears its suspect, and that suspect is then refused" {
+test "a theory stays when a hint clears its suspect, and that suspect can have another" {
   asked: List<Str> = ["f a", "k a", "o a", "p a", "c a", "b a", "k w", "o w", "p w"]
-  expect theory_after(asked + ["sup cat", "hint"]) is none
-  expect last_said(asked + ["hint", "sup cat"]) == "Cat had it from Pig, so it didn't see it."
-  expect theory_after(asked + ["sup bat", "hint", "sup cat"])?.source == bat
+  expect theory_after(asked + ["sup cat", "hint"])?.source == cat
+  expect theory_after(asked + ["sup bat", "hint", "sup cat"])?.source == cat
 }
 
 test "a theory outlasts a wrong accusation, but not the case" {

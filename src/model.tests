@@ -77,8 +77,8 @@ pub fn fitting_solutions(wall: Wall, clues: [Clue]) -> Set<Solution> {
 // verdict.
 pub data Shown { cells: Map<(Int, Detail), Text>, verdict: Text }
 
-// Counts the arrows back to the suspect. A mask that has no arrow pointing at it has a teller
-// of -1.
+// Counts the arrows back to the theory's mask. A mask that has no arrow pointing at it has a
+// teller of -1.
 fn arrows_back(route: [Int], place: Int) -> Int? {
   var at = place
   for count in 0..route.size {
@@ -102,7 +102,7 @@ pub fn supposing(
   ink: [Clue],
   pencil: [Clue],
   rows: [Size],
-  witness: Int,
+  source: Int,
   typed: Sketch,
 ) -> Shown {
   var route = List.filled(wall.masks.size, -1)
@@ -110,8 +110,8 @@ pub fn supposing(
     if clue.reply is :told_by(teller) { route[clue.place] = teller }
   }
 
-  route[witness] = witness
-  event = Detail.all.map(detail => typed.rank(detail) else written(ink, witness, detail))
+  route[source] = source
+  event = Detail.all.map(detail => typed.rank(detail) else written(ink, source, detail))
   var cells = Map<(Int, Detail), Text>(), clashes = List<Text>(), reached = 0
   for distance in 0..rows.size {
     for place in rows.filter(it => arrows_back(route, it) == distance) {
@@ -133,12 +133,14 @@ pub fn supposing(
   }
 
   words = Detail.all.map(it => event[Int(it)].map(rank => it.word(rank)) else "?")
+  is_cleared = ink.any(clue => clue.place == source and clue.reply is :told_by(_))
+  verb = if wall.masks[source].is_suspect and not is_cleared { "saw" } else { "says" }
   outcome = clashes.first()
-    else if reached == rows.size and not words.has("?") {
+    else if verb == "saw" and reached == rows.size and not words.has("?") {
       "it all fits"
     } else {
       "reaches {reached} of {rows.size}, no clash"
     }
 
-  Shown { cells, verdict: "Supposing {wall.name(witness)} saw {words.join(", ")}: {outcome}" }
+  Shown { cells, verdict: "Supposing {wall.name(source)} {verb} {words.join(", ")}: {outcome}" }
 }

@@ -1,9 +1,9 @@
 // Puts questions and replies into words. None of it depends on who the eyewitness is.
 import ./command { Command }
 import ./game { Hint }
-import ./rumor { Reply, Solution }
+import ./rumor { Clue, Reply, Solution }
 import ./story { Detail, Rank }
-import ./theory { Clash, Finding, Theory }
+import ./theory { Clash, Finding, Theory, Trial, is_hearsay }
 import ./wall { Face, Mask, Place, Topic, Wall }
 
 table greeting(face: Face) -> Str {
@@ -67,13 +67,20 @@ pub fn not_a_suspect(wall: Wall, place: Place) -> Text {
   "{wall.name(place)} isn't a suspect (*), so it only heard the story."
 }
 
-fn supposition(wall: Wall, theory: Theory) -> Text {
-  words = Detail.all.filter_map(detail => theory.event.rank(detail).map(rank => detail.word(rank)))
-  "Suppose {wall.name(theory.source)} saw {if words.is_empty() { "it" } else { words.join(", ") }}."
+fn saw_or_says(hearsay: Bool) -> Str {
+  if hearsay { "says" } else { "saw" }
 }
 
-pub fn verdict(wall: Wall, theory: Theory, finding: Finding) -> Text {
-  words = Detail.all.map(detail => if theory.event.rank(detail) is some(rank) {
+fn supposition(wall: Wall, clues: [Clue], theory: Theory) -> Text {
+  verb = saw_or_says(is_hearsay(wall, clues, theory.source))
+  words = Detail.all.filter_map(detail => theory.event.rank(detail).map(rank => detail.word(rank)))
+  story = if words.is_empty() { "it" } else { words.join(", ") }
+  "Suppose {wall.name(theory.source)} {verb} {story}."
+}
+
+pub fn verdict(wall: Wall, trial: Trial, finding: Finding) -> Text {
+  verb = saw_or_says(trial.is_hearsay)
+  words = Detail.all.map(detail => if trial.theory.event.rank(detail) is some(rank) {
     detail.word(rank)
   } else {
     "?"
@@ -86,7 +93,7 @@ pub fn verdict(wall: Wall, theory: Theory, finding: Finding) -> Text {
     :no_clash(reached) => "reaches {reached} of {wall.masks.size}, no clash"
   }
 
-  "Supposing {wall.name(theory.source)} saw {words.join(", ")}: {outcome}"
+  "Supposing {wall.name(trial.theory.source)} {verb} {words.join(", ")}: {outcome}"
 }
 
 table question(topic: Topic) -> Str {
@@ -96,17 +103,21 @@ table question(topic: Topic) -> Str {
   :teller         => "who told you?"
 }
 
+fn asking(wall: Wall, place: Place, topic: Topic) -> Text {
+  "{wall.name(place)}, {question(topic)}"
+}
+
 // Says in full what a typed line was taken to mean.
-pub fn spelled_out(wall: Wall, typed: Command) -> Text {
+pub fn spelled_out(wall: Wall, clues: [Clue], typed: Command) -> Text {
   match typed {
-    :ask(place, [topic]) => "{wall.name(place)}, {question(topic)}"
+    :ask(place, [topic]) => asking(wall, place, topic)
     :ask(place, topics) => {
       names = topics.map(topic => if topic is :detail(detail) { detail.name } else { "teller" })
       "{wall.name(place)}, tell me about the {names.join(" and ")}."
     }
     :accuse(solution) => account(wall, solution)
     :note(clue) => "Pencil in for {wall.name(clue.place)}: {reply(wall, clue.reply)}"
-    :suppose(theory) => supposition(wall, theory)
+    :suppose(theory) => supposition(wall, clues, theory)
     :put_theory_away => "Put the theory away."
     :hint => "Ask the mask maker for a hint. It costs a star."
     :rules => "See the rules, or choose a new case."
@@ -116,7 +127,7 @@ pub fn spelled_out(wall: Wall, typed: Command) -> Text {
 
 pub fn advice(wall: Wall, hint: Hint) -> Text {
   match hint {
-    :try_asking(next) => "Try asking: {spelled_out(wall, :ask(next.place, [next.topic]))}"
+    :try_asking(next) => "Try asking: {asking(wall, next.place, next.topic)}"
     :cleared(clue) =>
       "{wall.name(clue.place)} didn't see it. It lets slip: \"{reply(wall, clue.reply)}\""
     :work_back(witness) =>

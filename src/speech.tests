@@ -26,5 +26,6 @@ test "the longest verdicts fit on a row of 80" {
   place = wall.masks.find_max_by(mask => mask.face.title.size) else panic("the wall is empty")
   clash = Clash { place, detail: :thief, supposed: 1, replied: 2 }
   theory = Theory { source: place, event: Sketch { thief: 1, loot: 2, hour: 5 } }
-  expect verdict(wall, theory, each(Finding.clash(clash), :all_fits, :no_clash(12))).size <= 80
+  trial = Trial { theory, is_hearsay: each(false, true), versions: [] }
+  expect verdict(wall, trial, each(Finding.clash(clash), :all_fits, :no_clash(12))).size <= 80
 }

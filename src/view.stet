@@ -126,7 +126,7 @@ fn verdict(app: App, trial: Trial) {
   wall = app.game.wall()
   clues = app.game.notebook
   finding = trial.finding(clues, notebook_view.row_order(wall, clues))
-  ui.label(speech.verdict(wall, trial.theory, finding), style: supposed)
+  ui.label(speech.verdict(wall, trial, finding), style: supposed)
 }
 
 // Shows as many of the latest lines as fit, just above the prompt.

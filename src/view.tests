@@ -235,7 +235,6 @@ test "a theory can clash with its own suspect, and a refused line leaves it on s
   expect verdict_on(screen)
     == "Supposing Imp saw giant, pearl, dawn: Imp would say giant, not baker"
   for (line, complaint) in [
-    ("suppose pig", "Pig isn't a suspect (*), so it only heard the story."),
     ("suppose imp child giant", "Name one thief: mouse, child, baker, guard, giant."),
     ("suppose imp banana", "\"banana\" isn't a word that fits here."),
   ] {
@@ -264,15 +263,16 @@ test "a theory is checked against the replies, and never against a penciled word
   }
 }
 
-test "a penciled arrow at the suspect is ignored, but a hint's ends the theory" {
+test "an arrow at the suspect is ignored, whether it's penciled or a hint's" {
   var app = fully_asked(:easy, 1)
   _ = play(edit app, "note king imp")
   expect verdict_on(play(edit app, "suppose king pearl"))
     == "Supposing King saw baker, pearl, noon: reaches 3 of 6, no clash"
   expect verdict_on(play(edit app, "note imp king")).ends_with(": Sun would say noon, not dawn")
-  expect verdict_on(play(edit app, "hint")).starts_with("── = repeats")
-  rows = play(edit app, "suppose king").lines()
-  expect rows[20] == "King had it from Imp, so it didn't see it." and rows[12].starts_with("── ")
+  expect verdict_on(play(edit app, "hint"))
+    == "Supposing King says baker, pearl, noon: Sun would say noon, not dawn"
+  expect verdict_on(play(edit app, "suppose king"))
+    == "Supposing King says baker, ?, noon: Sun would say noon, not dawn"
 }
 
 test "of two clashes that are as near, the verdict names the higher in the notebook" {
@@ -334,11 +334,100 @@ test "a theory can be followed across the largest wall, and outlasts a wrong acc
   expect rows[20] == "No, and your own notebook rules that out. 2 accusations left."
 }
 
+test "a theory about a mask that isn't a suspect is free, and counts as work" {
+  var app = App.new(:easy, 1)
+  empty = screen_after("", app)
+  expect screen_after("suppose pig guard", app).lines()[21].ends_with("Suppose Pig says guard.")
+  screen = play(edit app, "suppose pig guard")
+  expect verdict_on(screen) == "Supposing Pig says guard, ?, ?: reaches 1 of 6, no clash"
+  expect read_cells(app.game.wall(), screen, "Pig")[0] == "4?guard" and screen.contains("asked 0,")
+  expect screen_after("help\r3", app).contains("Leave easy case 1 unfinished?")
+  expect screen_after("help\r3n", app) == screen
+  expect play(edit app, "suppose").lines()[..13] == empty.lines()[..13]
+}
+
+test "hearsay doesn't travel back to its teller, and a refused line leaves it on show" {
+  var app = App.new(:easy, 1)
+  for line in ["pig who", "pig thief", "king thief"] { _ = play(edit app, line) }
+  screen = play(edit app, "suppose pig giant")
+  expect verdict_on(screen).ends_with(": Pig would say giant, not guard")
+  expect read_cells(app.game.wall(), screen, "Pig")[0] == "4 guard✗"
+  expect read_cells(app.game.wall(), screen, "King")[0] == "3 baker"
+  for (line, complaint) in [
+    ("suppose pig banana", "\"banana\" isn't a word that fits here."),
+    ("suppose pig child giant", "Name one thief: mouse, child, baker, guard, giant."),
+    ("accuse pig guard pearl noon", "Pig isn't a suspect (*), so it only heard the story."),
+  ] {
+    rows = play(edit app, line).lines()
+    expect rows[20] == complaint and rows[12] == verdict_on(screen)
+    expect rows[0].contains("asked 3,") and rows[0].ends_with("tries 3")
+  }
+}
+
+test "saw becomes says when a hint clears the suspect, and only for that suspect" {
+  var app = fully_asked(:easy, 1)
+  expect verdict_on(play(edit app, "suppose king pearl"))
+    == "Supposing King saw baker, pearl, noon: reaches 3 of 6, no clash"
+  expect verdict_on(play(edit app, "hint"))
+    == "Supposing King says baker, pearl, noon: reaches 3 of 6, no clash"
+  expect screen_after("suppose king wig", app).lines()[21].ends_with("Suppose King says wig.")
+  expect verdict_on(play(edit app, "suppose king wig")).ends_with(": Pig would say wig, not pearl")
+  expect screen_after("suppose imp dawn", app).lines()[21].ends_with("Suppose Imp saw dawn.")
+  expect verdict_on(play(edit app, "suppose imp dawn"))
+    == "Supposing Imp saw baker, pearl, dawn: it all fits"
+}
+
+test "hearsay that wrong arrows take to every mask isn't said to fit it all" {
+  var app = sample_app()
+  for arrow in ["fox king", "king fox", "owl king", "pig fox", "cat pig", "bat cat"] {
+    _ = play(edit app, "note {arrow}")
+  }
+
+  expect verdict_on(play(edit app, "suppose king child pearl noon"))
+    == "Supposing King says child, pearl, noon: reaches 6 of 6, no clash"
+  expect verdict_on(play(edit app, "suppose fox child pearl noon"))
+    == "Supposing Fox saw child, pearl, noon: it all fits"
+}
+
+test "hearsay follows a penciled arrow out of its mask, and not one back in" {
+  var app = App.new(:hard, 7)
+  for line in ["note fox goat", "note goat fox"] { _ = play(edit app, line) }
+  screen = play(edit app, "suppose goat brush")
+  expect verdict_on(screen) == "Supposing Goat says ?, brush, ?: reaches 2 of 12, no clash"
+  expect read_cells(app.game.wall(), screen, "Goat")[1] == "2·brush"
+  expect read_cells(app.game.wall(), screen, "Fox")[1] == "4?pearl"
+}
+
+test "the largest wall can be worked on a branch at a time" {
+  var app = fully_asked(:hard, 7)
+  wall = copy app.game.wall()
+  unmarked = read_cells(wall, screen_after("", app), "Owl")
+  var screen = play(edit app, "suppose goat")
+  expect screen.lines()[18] == "Supposing Goat says child, ?, night: reaches 3 of 12, no clash"
+  expect read_cells(wall, screen, "Owl") == unmarked
+
+  screen = play(edit app, "suppose goat brush")
+  expect read_cells(wall, screen, "Fox")[1] == "4 pearl✓"
+  expect read_cells(wall, screen, "Cat")[1] == "4·pearl"
+  expect verdict_on(play(edit app, "suppose goat wig")).ends_with(": Fox would say wig, not pearl")
+
+  for line in ["note imp king", "note moon bat"] { _ = play(edit app, line) }
+  screen = play(edit app, "suppose king child")
+  expect verdict_on(screen) == "Supposing King says child, wig, dusk: reaches 4 of 12, no clash"
+  expect read_cells(wall, screen, "Moon")[0] == "4 guard✓"
+
+  screen = play(edit app, "suppose king guard")
+  expect verdict_on(screen).ends_with(": Imp would say guard, not child")
+  expect read_cells(wall, screen, "Bat")[0] == "2·child" and screen.contains("asked 26,")
+}
+
 test "a theory is spelled out as it's typed, and shown only at Enter" {
   (line, preview) = each(
     ("suppose echo mouse brush night", "Suppose Echo saw mouse, brush, night."),
     ("sup e du ch", "Suppose Echo saw child, dusk."),
     ("sup e", "Suppose Echo saw it."),
+    ("suppose goat mouse brush night", "Suppose Goat says mouse, brush, night."),
+    ("sup g", "Suppose Goat says it."),
     ("sup", "Put the theory away."),
   )
   rows = screen_after(line, App.new(:hard, 7)).lines()
@@ -397,9 +486,9 @@ fn app_after(keys: Str, take start: App) -> App? {
 }
 
 // Each leaves just one thing to lose: a reply, a pencil mark of either kind, a try, a hint or a
-// theory.
+// theory of either kind.
 const some_work = [
-  "k w\r", "note fox wig\r", "note cat pig\r", "a c ch p no\r", "hint\r", "sup f\r",
+  "k w\r", "note fox wig\r", "note cat pig\r", "a c ch p no\r", "hint\r", "sup f\r", "sup k\r",
 ]
 
 test "no key loses a case that's been worked on, but a y that's asked for" {
@@ -439,7 +528,8 @@ test "nothing is asked if there's nothing to lose, or if quit is typed" {
     "help\rq",
     "f w\rf t\rzebra\ra k ch p no\rhelp\rq",
     "note cat pig\rnote cat pig\rhelp\rq",
-    "sup f\rsup\rsup k\rhelp\rq",
+    "sup f\rsup\rsup k banana\rhelp\rq",
+    "sup k\rsup\rhelp\rq",
     "sup f\ra f ch p no\rq",
     "k w\ra f ch p no\rq",
     "k w\ra c ch p no\ra b ch p no\ra b ch p t\rq",
@@ -644,10 +734,10 @@ fn theorizing(case: Case, edit rng: Rng) -> List<Move> {
   moves + [:hint]
 }
 
-fn expect_theory_on(screen: Str, bare: Str, wall: Wall, witness: Place, event: Sketch) {
+fn expect_theory_on(screen: Str, bare: Str, wall: Wall, source: Place, event: Sketch) {
   rows = read_rows(wall, bare)
   ink = read_notebook(wall, bare).keys()
-  shown = supposing(wall, ink, read_pencil(wall, bare).keys(), rows, witness, event)
+  shown = supposing(wall, ink, read_pencil(wall, bare).keys(), rows, source, event)
   expect verdict_on(screen) == shown.verdict and read_rows(wall, screen) == rows
   for place in rows {
     name = wall.name(place)
@@ -672,15 +762,12 @@ test "a theory's cells and verdict are what a slow model makes of the screen" (
     if move is not :suppose(_, _) | :put_theory_away { enter(edit other, move.line(case.wall)) }
     expect app.game == other.game and app.pencil == other.pencil
 
-    cleared = app.game.notebook.filter(clue => clue.reply is :told_by(_)).map(clue => clue.place)
-    if move is :suppose(witness, event) and not cleared.has(witness) { held = (witness, event) }
-    if move is :put_theory_away or (held is some((witness, _)) and cleared.has(witness)) {
-      held = none
-    }
+    if move is :suppose(source, event) { held = (source, event) }
+    if move is :put_theory_away { held = none }
 
     (screen, bare) = (screen_after("", app), screen_after("", other))
-    if held is some((witness, event)) {
-      expect_theory_on(screen, bare, case.wall, witness, event)
+    if held is some((source, event)) {
+      expect_theory_on(screen, bare, case.wall, source, event)
     } else {
       expect verdict_on(screen) == verdict_on(bare)
       expect screen.lines()[..level.rows * 6] == bare.lines()[..level.rows * 6]
