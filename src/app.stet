@@ -244,9 +244,7 @@ fn App.suppose(edit self, theory: Theory) {
 fn App.put_theory_away(edit self) {
   was_on_show = @trial_on_show() is not none
   @theory = none
-  @narrate(
-    if was_on_show { "Put away." } else { "No theory is on show. Name a suspect to try one." }
-  )
+  @narrate(if was_on_show { "Put away." } else { "No theory is on show. Name a mask to try one." })
 }
 
 // The theory as the notebook and the arrows now stand. It goes when the case ends.

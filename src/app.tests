@@ -63,7 +63,18 @@ test "a blurted detail is free, wherever it comes in the line" {
 }
 
 test "what a line is spelled out as can be typed, and means the same" {
-  line = each("k t", "k l", "k h", "k w", "k a", "a f ch p no", "sup f", "sup f t ch")
+  line = each(
+    "k t",
+    "k l",
+    "k h",
+    "k w",
+    "k a",
+    "a f ch p no",
+    "sup f",
+    "sup f t ch",
+    "sup k",
+    "sup k t ch",
+  )
   typed = command.parse(sample_wall(), line)
   spelled = speech.spelled_out(sample_wall(), [], typed)
   expect command.parse(
@@ -79,7 +90,7 @@ test "a theory takes the place of any other, and suppose alone puts it away" {
     == Theory { source: fox, event: Sketch { hour: 3 } }
   expect theory_after(["sup cat wig", "sup"]) is none
   expect last_said(["sup cat wig", "sup"]) == "Put away."
-  expect last_said(["sup"]) == "No theory is on show. Name a suspect to try one."
+  expect last_said(["sup"]) == "No theory is on show. Name a mask to try one."
 }
 
 test "a theory takes in what its suspect says later" {
@@ -87,17 +98,12 @@ test "a theory takes in what its suspect says later" {
 }
 
 test "a refused theory is told what an accusation would be, and leaves the last one on show" {
-  words = each(
-    "king child giant",
-    "king banana",
-    "fox child giant",
-    "fox banana",
-    "fox c",
-    "child",
-    "saw",
-  )
-  expect last_said(["suppose {words}"]) == last_said(["accuse {words}"])
-  expect theory_after(["sup cat wig", "suppose {words}"])
+  lines = ["king child giant", "king banana", "fox child giant", "fox banana", "fox c", "child"]
+  for words in lines {
+    expect last_said(["suppose {words}"]) == last_said(["accuse {words}"])
+  }
+
+  expect theory_after(["sup cat wig", "suppose {each(lines)}", "suppose saw"])
     == Theory { source: cat, event: Sketch { loot: 3 } }
 }
 

@@ -190,7 +190,8 @@ fn listed_details(text: Str) -> List<Topic>? {
 }
 
 fn parse_accusation(wall: Wall, words: [Str]) -> Command {
-  (witness, values) = witness_and_values(wall, words)
+  (witness, rest) = leading_mask(wall, words, "Name the eyewitness, then the thief, loot and hour.")
+  values = look_up_all(rest, value_words())
   event = Story {
     thief: one_value(values, :thief),
     loot: one_value(values, :loot),
@@ -201,7 +202,10 @@ fn parse_accusation(wall: Wall, words: [Str]) -> Command {
 }
 
 fn parse_theory(wall: Wall, words: [Str]) -> Command {
-  (source, values) = witness_and_values(wall, words)
+  (source, rest) = leading_mask(wall, words, "Name a mask, then any of the thief, loot and hour.")
+
+  // A preview such as "Suppose Pig says guard." can be typed as it reads.
+  values = look_up_all(rest.filter(word => word != "says"), value_words())
   event = Sketch {
     thief: optional_value(values, :thief),
     loot: optional_value(values, :loot),
@@ -209,11 +213,6 @@ fn parse_theory(wall: Wall, words: [Str]) -> Command {
   }
 
   :suppose(Theory { source, event })
-}
-
-fn witness_and_values(wall: Wall, words: [Str]) -> (Place, List<Meaning>) {
-  (witness, rest) = leading_mask(wall, words, "Name the eyewitness, then the thief, loot and hour.")
-  (witness, look_up_all(rest, value_words()))
 }
 
 fn parse_note(wall: Wall, words: [Str]) -> Command {

@@ -52,6 +52,17 @@ test "a theory skips the small words of an accusation" {
     == :suppose(Theory { source: fox, event: Sketch { thief: 2, hour: 3 } })
 }
 
+test "only a theory skips the word says" {
+  expect parsed("Suppose King says guard.") == parsed("suppose king guard")
+  expect complaint(each("accuse fox says child pearl noon", "note king says guard"))
+    == "\"says\" isn't a word that fits here."
+}
+
+test "a theory that names no mask is asked for one, and an accusation for the eyewitness" {
+  expect complaint("suppose saw") == "Name a mask, then any of the thief, loot and hour."
+  expect complaint("accuse saw") == "Name the eyewitness, then the thief, loot and hour."
+}
+
 test "suppose can be cut to sup, and anything shorter is Sun" {
   wall = deal(:hard, 7).wall
   expect parse(wall, each("sup", "supp", "suppose")) is :put_theory_away
