@@ -710,8 +710,8 @@ fn near_miss(case: Case, edit rng: Rng) -> Solution {
   }
 }
 
-// Returns theories that are true or nearly so, among questions, hints and notes. Most arrows are
-// true, so that the story gets far.
+// Returns theories that are true or nearly so, about suspects and other masks, among questions,
+// hints and notes. Most arrows are true, so that the story gets far.
 fn theorizing(case: Case, edit rng: Rng) -> List<Move> {
   var moves = asking_everything(case.wall) + [:hint, :hint, :put_theory_away]
   for place, account in case.rumor.accounts {
@@ -729,6 +729,17 @@ fn theorizing(case: Case, edit rng: Rng) -> List<Move> {
   for at in [moves.size, rng.below(moves.size), rng.below(moves.size), rng.below(moves.size), 0] {
     guess = if rng.below(3) == 0 { case.rumor.solution } else { near_miss(case, edit rng) }
     moves.insert(at, :suppose(guess.witness, with_gaps(guess.event, edit rng)))
+  }
+
+  for _ in 0..4 {
+    source = rng.below(case.wall.masks.size)
+    told = if rng.below(3) == 0 {
+      case.rumor.solution.event
+    } else {
+      case.rumor.accounts[source].story
+    }
+
+    moves.insert(rng.below(moves.size), :suppose(source, with_gaps(told, edit rng)))
   }
 
   moves + [:hint]

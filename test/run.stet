@@ -7,12 +7,13 @@ import tasks
 import extra/tui
 
 // The keys to type, and what the screen should then show.
-const moves: [(Str, Str); 11] = [
+const moves: [(Str, Str); 12] = [
   ("\r", "asked 0"),
   ("Sun, who told you?\r", "I had it from Imp."),
   ("imp thief\r", "It was a baker."),
   ("suppose imp guard brush noon\r", "Imp would say guard, not baker"),
   ("sup imp\r", "3 baker✓"),
+  ("sup sun giant\r", "Supposing Sun says giant, ?, ?: reaches 1 of 12, no clash"),
   ("hint\r", "Try asking"),
   ("help\r3", "Leave hard case 1 unfinished?  y leave  n back to the case"),
   ("n", "asked 2"),
