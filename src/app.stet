@@ -150,6 +150,13 @@ pub fn App.enter_line(edit self) {
       })
   }
 
+  // No theory is refused for its mask.
+  claim if understood(before.wall(), old @typed) returns meant {
+    if meant is some(:suppose(theory)) and not (old @typed).is_blank() and not before.is_over() {
+      @theory == theory
+    }
+  }
+
   // No question or accusation is dropped.
   claim if understood(before.wall(), old @typed) returns meant {
     (old @typed).is_blank() or before.is_over() or is_carried_out(before, @game, meant)
@@ -249,6 +256,8 @@ fn App.put_theory_away(edit self) {
 
 // The theory as the notebook and the arrows now stand. It goes when the case ends.
 pub fn App.trial_on_show(self) -> Trial? {
+  claim (result is none) == (@theory is none or @game.is_over())
+
   theory = try @theory
   if @game.is_over() { return none }
   follow(@game.wall(), @game.notebook, @pencil, theory)

@@ -6,7 +6,8 @@ pub spec fn is_notebook_of(wall: Wall, clues: [Clue], truth: Rumor) -> Bool {
   fits(wall, clues, truth) and every clue in clues { clue.reply is not :saw_it }
 }
 
-// If it all fits, there's a rumor in which that eyewitness and event give every reply.
+// Whatever mask is supposed, if it all fits, there's a rumor in which that mask is the eyewitness
+// of that event, and which gives every reply.
 pub fn it_all_fits_is_never_wrong(
   wall: Wall,
   clues: [Clue],
@@ -16,8 +17,7 @@ pub fn it_all_fits_is_never_wrong(
   truth: Rumor,
 ) -> ProofOnly<Bool> fails nothing {
   proved require is_notebook_of(wall, clues, truth)
-  proved require supposed.source < wall.masks.size and wall.masks[supposed.source].is_suspect
-  proved require teller_of(clues, supposed.source) is none
+  proved require supposed.source < wall.masks.size
 
   claim result
 
@@ -36,8 +36,15 @@ pub fn it_all_fits_is_never_wrong(
   proof_only(fits(wall, clues, Rumor { solution, accounts }))
 }
 
-// The true answer may have details left out, and any words may be in pencil. Arrows have to be
-// true.
+// A theory is never worded as hearsay if its mask could be the eyewitness.
+pub proof fn the_eyewitness_is_never_hearsay(wall: Wall, clues: [Clue], rumor: Rumor) {
+  require fits(wall, clues, rumor)
+
+  claim not is_hearsay(wall, clues, rumor.solution.witness)
+}
+
+// For a mask other than the eyewitness, the true answer is what it really tells. Details may be
+// left out, and any words may be in pencil. Arrows have to be true.
 pub fn the_true_answer_never_clashes(
   wall: Wall,
   clues: [Clue],
@@ -47,8 +54,13 @@ pub fn the_true_answer_never_clashes(
   truth: Rumor,
 ) -> ProofOnly<Bool> fails nothing {
   proved require fits(wall, clues, truth)
-  proved require supposed.source == truth.solution.witness
-    and supposed.event.allows(truth.solution.event)
+  proved require if supposed.source == truth.solution.witness {
+    supposed.event.allows(truth.solution.event)
+  } else {
+    supposed.source < wall.masks.size
+      and supposed.event.allows(truth.accounts[supposed.source].story)
+  }
+
   proved require every place in 0..wall.masks.size {
     if place != supposed.source and arrow_to(clues, pencil, place) is some(teller) {
       truth.accounts[place].teller == some(teller)
@@ -77,8 +89,8 @@ proof fn is_true_version(
   place: Place,
 ) {
   require truth.follows_rules(wall), place < wall.masks.size
-  require trial.theory.source == truth.solution.witness,
-    trial.theory.event.allows(truth.solution.event)
+  require trial.theory.source < wall.masks.size,
+    trial.theory.event.allows(truth.accounts[trial.theory.source].story)
   require every at in 0..wall.masks.size {
     is_passed_on(wall, clues, pencil, trial.theory, trial.versions, at)
   }

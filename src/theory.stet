@@ -50,6 +50,7 @@ pub fn follow(wall: Wall, clues: [Clue], pencil: [Clue], supposed: Theory) -> Tr
   require supposed.source < wall.masks.size
 
   claim result.theory.source == supposed.source and result.versions.size == wall.masks.size
+  claim result.is_hearsay == is_hearsay(wall, clues, supposed.source)
   claim every place in 0..wall.masks.size {
     is_passed_on(wall, clues, pencil, result.theory, result.versions, place)
   }
