@@ -19,7 +19,7 @@ The eyewitness tells the truth, and hides among the suspects (`*`), which won't 
 | `fox all` | ask about each detail that Fox will talk about |
 | `fox who` | ask who told Fox |
 | `note fox wig`, `note fox goat` | pencil in a guess at what Fox heard, or which neighbor told it. The same note again rubs it out |
-| `suppose imp baker noon` | try out a theory, for free. `suppose` alone puts it away |
+| `suppose imp baker noon` | try out a theory about any mask, for free. `suppose` alone puts it away |
 | `accuse imp baker brush noon` | name the eyewitness and the event. You have three tries |
 | `hint` | get a nudge. If it lets slip who told a suspect, that goes in your notebook, in ink |
 | `help`, `new`, `quit` | see the rules, choose another case, or leave. The first two open a page that asks before it drops a case that you've worked on |
@@ -29,7 +29,7 @@ Words can be cut short, as in `f w`, and `Fox, who told you?` works too. Up brin
 "Heard enough" in the title means that only one answer fits your notebook, and that you can find it by following the story outward from each suspect. It's never early, but it can come several questions after a sharp player could know the answer. So waiting for it can cost you the star for par.
 
 ### Trying out a theory
-`suppose`, or `sup`, takes a suspect and any of the thief, the loot and the hour. A detail that you leave out is what the suspect has told you in ink, now or later, and is otherwise unknown. The notebook follows that story along the wall's arrows, inked or penciled, and applies each mask's habit. For each mask that it reaches and each known detail, it shows:
+`suppose`, or `sup`, takes a mask and any of the thief, the loot and the hour. A detail that you leave out is what that mask has told you in ink, now or later, and is otherwise unknown. The notebook follows that story outward along the wall's arrows, inked or penciled, and applies the habit of each mask that hears it. Any arrow that points at the first mask is ignored. For each mask that it reaches and each known detail, it shows:
 
     3 baker✓   your reply agrees
     3 baker✗   your reply clashes
@@ -42,7 +42,14 @@ A penciled word stays on show, and is neither used nor checked. The legend gives
     Supposing Imp saw baker, pearl, dawn: it all fits
     Supposing Imp saw baker, pearl, ?: reaches 3 of 6, no clash
 
-The first names the clash that's nearest the suspect, which may come of a wrong penciled arrow. The second needs every mask reached and all three details known. It means that the theory could be right, and others may fit too until you've asked more.
+The first names the clash that's nearest the first mask, which may come of a wrong penciled arrow. The second needs every mask reached and all three details known. It means that the theory could be right, and others may fit too until you've asked more.
+
+To work back along one branch, suppose about a mask that isn't a suspect, or one that a hint has cleared. The words are then what that mask *says*, so its own habit isn't applied to them again. If Goat won't tell you the loot, but told Fox, who will, try `suppose goat wig` and `suppose goat brush`:
+
+    Supposing Goat says child, wig, night: Fox would say wig, not pearl
+    Supposing Goat says child, brush, night: reaches 3 of 12, no clash
+
+When a hint clears the suspect of your theory, the theory stays, and "saw" becomes "says". A theory with "says" never gets "it all fits", since its mask can't be the eyewitness. If it reaches every mask, one of your penciled arrows is wrong.
 
 ## What's proved
 The proofs are about calls that return. They don't rule out a panic or a hang.
@@ -56,9 +63,9 @@ The proofs are about calls that return. They don't rule out a panic or a hang.
 - Until the case is over, the game tells the interface nothing but what follows from the wall, your moves and the replies that you got. That includes "heard enough", the floor for par, and the verdict on a wrong accusation. The proof leaves out hints, which are chosen by looking at the rumor, and stops before the screen.
 - The interface asks, accuses or takes a hint only in the code that handles Enter on the typed line. So no preview or drawing can learn the answer by playing on with a copy of the game.
 - A hint never clears the eyewitness or names the wrong one, and the only reply that it lets slip is who told a suspect. That goes in the notebook, with nothing else, and adds nothing to your count. A question that it suggests is a new one that the mask will answer. It names the eyewitness only after clearing each of the other suspects.
-- When a theory about a suspect that no hint has cleared is found to fit it all, that eyewitness and event could have given every reply in your notebook. The true answer, whole or in part, is never found to clash along true arrows. These stop before the verdict is worded. That a theory reaches every mask that it should, and which clash is named, are only tested.
+- When a theory about any mask is found to fit it all, that eyewitness and event could have given every reply in your notebook. Neither the true answer nor what any other mask really tells, whole or in part, is ever found to clash along true arrows. A mask that could be the eyewitness is never taken for one that only "says". These stop before the verdict is worded. That a theory reaches every mask that it should, and which clash is named, are only tested.
 - What a theory has each mask say, and whether it's on show, is the same in any two cases that have looked alike to you and have the same pencil marks.
-- A line that's read as `suppose` leaves your notebook, pencil marks, count, tries and stars alone. No other line replaces the theory, and nor does one about a mask that's been cleared or isn't a suspect.
+- A line that's read as `suppose` leaves your notebook, pencil marks, count, tries and stars alone. While the case is in play, it puts its theory on show, whatever the mask. No other line replaces that theory, and only the end of the case hides it.
 - If a case isn't over and holds a reply, a pencil mark, a used try, a hint or a theory on show, choosing another case or quitting from the `help` page only asks whether to leave. Going back changes nothing in the case. Which key does what is only tested.
 
 ## What's checked on every deal
