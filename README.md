@@ -52,21 +52,37 @@ To work back along one branch, suppose about a mask that isn't a suspect, or one
 When a hint clears the suspect of your theory, the theory stays, and "saw" becomes "says". A theory with "says" never gets "it all fits", since its mask can't be the eyewitness. If it reaches every mask, one of your penciled arrows is wrong.
 
 ## What's proved
-The proofs are about calls that return. They don't rule out a panic or a hang.
+The proofs start once a line or a key has been read, and stop before anything is worded or drawn. So it's only tested that a line is accepted and read as you meant it, that each key does its job, and that the screen shows what the game decided. The proofs don't rule out a crash or a hang.
 
-- In every case, the eyewitness tells the true event, and every other mask tells what a neighbor that knew it earlier told it, changed only by its own habit.
-- The notebook, as a list of clues, holds only true replies to available questions and, once you've had a hint, true tellers of suspects. A new question adds just its reply and, if it's still to be asked, the detail that the mask repeats. No typed line loses a clue. The proof stops before the clues are worded or drawn.
+**The case and your notebook**
+- The eyewitness tells the true event. Every other mask tells what it heard from a neighbor that knew first, changed only by its own habit.
+- Your notebook holds only true replies: those to questions that you can ask, and the tellers that hints let slip. No typed line loses one.
+- A new question adds just its reply and, if you don't have it yet, the detail that the mask repeats.
 - When the game decides that you've heard enough, only one answer fits the rules and your notebook. When it decides that your notebook rules out an accusation, it does.
-- An accusation wins just when it's the solution. Only that or the third try ends a case, and there's never a fourth.
-- Once a case is over, the game gives the interface the real solution and the whole rumor, with nothing false. A solved case earns the star for par just when your count is within the par that's revealed.
-- A line leaves your count, tries, notebook and stars alone unless it's read as a new question that the mask will answer, a new accusation of a suspect, or `hint`. No line takes more than one try, or counts more questions than it adds clues. That a line is read as you meant it is only tested.
-- Until the case is over, the game tells the interface nothing but what follows from the wall, your moves and the replies that you got. That includes "heard enough", the floor for par, and the verdict on a wrong accusation. The proof leaves out hints, which are chosen by looking at the rumor, and stops before the screen.
-- The interface asks, accuses or takes a hint only in the code that handles Enter on the typed line. So no preview or drawing can learn the answer by playing on with a copy of the game.
-- A hint never clears the eyewitness or names the wrong one, and the only reply that it lets slip is who told a suspect. That goes in the notebook, with nothing else, and adds nothing to your count. A question that it suggests is a new one that the mask will answer. It names the eyewitness only after clearing each of the other suspects.
-- When a theory about any mask is found to fit it all, that eyewitness and event could have given every reply in your notebook. Neither the true answer nor what any other mask really tells, whole or in part, is ever found to clash along true arrows. A mask that could be the eyewitness is never taken for one that only "says". These stop before the verdict is worded. That a theory reaches every mask that it should, and which clash is named, are only tested.
-- What a theory has each mask say, and whether it's on show, is the same in any two cases that have looked alike to you and have the same pencil marks.
-- A line that's read as `suppose` leaves your notebook, pencil marks, count, tries and stars alone. While the case is in play, it puts its theory on show, whatever the mask. No other line replaces that theory, and only the end of the case hides it.
-- If a case isn't over and holds a reply, a pencil mark, a used try, a hint or a theory on show, choosing another case or quitting from the `help` page only asks whether to leave. Going back changes nothing in the case. Which key does what is only tested.
+
+**Winning, and what a line costs**
+- The right accusation wins, and no other does. Only that or the third try ends a case, and there's never a fourth.
+- Once a case is over, the game reveals the real solution, and what each mask really tells and who told it. A solved case earns the star for par just when your count is within the par that's revealed.
+- Only three things can change your count, tries, notebook or stars: a new question that the mask will answer, a new accusation of a suspect, and `hint`. No line takes more than one try, or counts more questions than it adds replies.
+- The `help` page asks before it drops an unfinished case that holds a reply, a pencil mark, a used try, a hint or a theory. Going back changes nothing in the case.
+
+**Hints**
+- A question that a hint suggests is a new one that the mask will answer.
+- A hint never clears the eyewitness or names the wrong one. It names the eyewitness only after clearing each of the other suspects.
+- A hint adds nothing to your count, and nothing to your notebook but who told the suspect that it clears.
+
+**Theories**
+- Supposing leaves your notebook, pencil marks, count, tries and stars alone.
+- A theory about any mask stays on show until you replace it or put it away, or the case ends.
+- "It all fits" is never wrong: that eyewitness and event could have given every reply in your notebook.
+- If you suppose what a mask really tells, whole or in part, and your penciled arrows are right, nothing clashes.
+- A mask that could be the eyewitness always gets "saw", and never "says".
+
+"No clash" isn't proved. It's only tested that a theory reaches every mask that it should, that a clash is noticed, and that the nearest one is named. It's also only tested that the verdict is worked out from the words that you typed, your notebook and your arrows.
+
+**Giving nothing away**
+- Until the case is over, the game tells you only what follows from the wall, your moves and the replies that you got. That includes "heard enough", the floor for par, the answer to a wrong accusation, and what a theory has each mask say. Hints are left out of this proof, since they're chosen by looking at what really happened.
+- Only the code that handles Enter on the typed line can ask, accuse or take a hint. So no preview or drawing can learn the answer by trying a move in secret.
 
 ## What's checked on every deal
 The dealer draws again until a case passes two checks. Each is proved never to pass a case that breaks its rule.
@@ -77,7 +93,7 @@ The dealer draws again until a case passes two checks. Each is proved never to p
 ## What's only tested
 These use dealt cases of all three levels:
 
-- That the masks' words, the notebook's cells and branches and the wall's arrows say just what the list of clues does. They're read back off an 80 by 24 screen after each move of a generated game, and the drawings again once a case is solved. One such game takes every hint that clears a suspect, among notes about their tellers.
+- That the masks' words, the notebook's cells and branches and the wall's arrows show just the replies that you were given. They're read back off an 80 by 24 screen after each move of a generated game, and the drawings again once a case is solved. One such game takes every hint that clears a suspect, among notes about their tellers.
 - That a theory's cells and verdict are what a slow model makes of the rest of the screen, after each move of a generated game, and that it stays on show for as long as it should.
 - That each pencil mark shows until its own question is answered.
 - That the screen gives nothing away. Two cases on one wall have to look the same, colors and previews included, while the player avoids hints and whatever tells them apart. The compiler also keeps the interface from reading the rumor directly.
