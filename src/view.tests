@@ -55,9 +55,23 @@ test "Esc clears the line, and Up brings the last one back" {
   expect screen_after("king whoo\r\x1b[A\x7f\r").contains("I had it from Fox.")
 }
 
-test "after a case, Enter deals the next" {
-  expect screen_after("a f ch p no\r").contains("Solved!")
-  expect screen_after("a f ch p no\r\r").contains("easy case 2")
+test "Enter leaves a solved case on show, and isn't offered" {
+  var app = App.new(:easy, 1)
+  solved = play(edit app, "accuse imp baker pearl dawn")
+  expect solved.contains("Solved!") and solved.contains("par 12 ") and solved.count("★") == 3
+  for line in ["", "help", "new"] { expect play(edit app, line) == solved }
+  expect solved.lines()[23] == "1 new easy  2 new medium  3 new hard  q quit"
+  expect screen_after("1", app) == screen_after("", App.new(:easy, 2))
+}
+
+test "Enter leaves the answer to a lost case on show" {
+  var app = App.new(:easy, 1)
+  for guess in ["imp giant crown night", "imp giant crown dusk", "king giant crown night"] {
+    enter(edit app, "accuse {guess}")
+  }
+
+  expect play(edit app, "").contains("In truth, Imp saw a baker take the pearl at dawn.")
+  expect screen_after("2", app) == screen_after("", App.new(:medium, 2))
 }
 
 test "the whole rumor is shown once the case is over, won or lost" {

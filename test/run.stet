@@ -19,7 +19,7 @@ const moves: [(Str, Str); 12] = [
   ("n", "asked 2"),
   ("accuse imp guard brush noon\r", "your own notebook rules that out"),
   ("accuse imp baker brush noon\r", "Solved!"),
-  ("\r", "hard case 2"),
+  ("\r2", "medium case 2"),
 ]
 
 // Plays the program's output on `screen`, which is a terminal emulator, until that shows `text`.
