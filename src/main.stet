@@ -18,7 +18,9 @@ claim never uses Game.accuse except [App.enter_line]
 claim never uses Game.hint except [App.enter_line]
 claim never uses App.enter_line except [view.line_input]
 
-// Leaving a case is confirmed only by the row that asks about it.
+// Leaving a case is chosen only by the keys for a new case or for quitting, and confirmed only by
+// the row that asks about it.
+claim never uses App.choose_exit except [view.between_cases]
 claim never uses App.confirm_exit except [view.exit_question]
 
 // A deduction game: question a wall of masks, and find the one that saw the theft.

@@ -519,6 +519,16 @@ test "no key loses a case that's been worked on, but a y that's asked for" {
   }
 }
 
+test "a finished case stays on show until 1, 2, 3 or q is pressed" {
+  ending = each("a f ch p no\r", "a c ch p no\ra b ch p no\ra b ch p t\r")
+  finished = app_after(ending, sample_app()) else panic("it quit")
+  screen = screen_after("", finished)
+  for key in every_key().filter(it => it is not "1" | "2" | "3" | "q") {
+    pressed = app_after(key, finished) else panic("a key quit: {key.bytes}")
+    expect (key, screen_after("", pressed)) == (key, screen)
+  }
+}
+
 test "the question takes y, n, Enter and Esc, and no other key" {
   worked = app_after("k w\r", sample_app()) else panic("it quit")
   asked = app_after(each("help\r1", "help\rq"), worked) else panic("it quit")
