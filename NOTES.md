@@ -41,6 +41,7 @@
 - Like a note, `suppose` gets one row from the narrator and isn't echoed. Its preview has just the words that were typed, without those that the notebook fills in. With none, it's "Suppose Echo saw it." or "Suppose Goat says it."
 - Every suspect talks about the same number of details, and never all three. In every case, each detail is told wrong by some mask that will talk about it.
 - A face has the same quirk in every case, but the detail that it applies to is dealt afresh.
+- A finished case, won or lost, stays on show until 1, 2, 3 or q is pressed, and those act at once. Enter does nothing there.
 - The next case has the next number, and 0 follows the largest, 4294967295. Nothing is saved.
 - On the page that `help` and `new` open, 1, 2, 3 and q ask first if the case isn't over and holds a reply, a pencil mark, a used try, a hint or a theory on show. `y` does what the first key asked for. `n`, Enter and Esc return to the case, and other keys do nothing. Ctrl-C and a typed `quit` never ask.
 - `hint`, `new` and `quit` have to be typed in full.

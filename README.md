@@ -102,7 +102,7 @@ These use dealt cases of all three levels:
 - That the dealer finds a case, for every eyewitness and event, and that the wall is as its level says. Dealt cases are also compared with a model that tries every route.
 - That asking everything brings "heard enough", that par can be met, and that hints lead there.
 
-In a sample case that's been worked on, each ASCII key and some others are pressed on each page. None may lose the case but Ctrl-C and a `y` that's asked for.
+In a sample case that's been worked on, each ASCII key and some others are pressed on each page. None may lose the case but Ctrl-C and a `y` that's asked for. Once it's won or lost, none may change the screen but Ctrl-C, 1, 2, 3 and q.
 
 Questions are built from a small grammar, and each has to be read as it's meant or not at all. Shortened words, rubbing out, the wording of hints and verdicts, a theory's colors and refusals, and the other keys are tested on fixed examples.
 

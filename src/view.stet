@@ -196,6 +196,5 @@ fn what_next(edit app: App) {
     Run { text: "☆ {award.title}   ", style: faint }
   }))
 
-  if ui.is_pressed(:enter, help: "another case") { app.choose_exit(:next_case(app.level)) }
   between_cases(edit app)
 }
