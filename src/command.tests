@@ -69,6 +69,21 @@ test "suppose can be cut to sup, and anything shorter is Sun" {
   expect parse(wall, each("s w", "su w", "sun w")) is :ask(place, _) and wall.name(place) == "Sun"
 }
 
+test "i is Imp after a verb or beside a topic, and im is Imp anywhere" {
+  wall = deal(:easy, 1).wall
+  (line, in_full) = each(
+    ("loot i", "imp loot"),
+    ("What did Imp hear?", "imp all"),
+    ("im thief and loot", "imp thief loot"),
+    ("note i king", "note imp king"),
+    ("note king i", "note king imp"),
+    ("suppose i", "suppose imp"),
+    ("Suppose I saw a baker.", "suppose imp baker"),
+    ("accuse i baker pearl dawn", "accuse imp baker pearl dawn"),
+  )
+  expect parse(wall, line) == parse(wall, in_full)
+}
+
 test "the hour can be typed as the masks say it" {
   expect parsed("note fox teatime") == :note(Clue { place: fox, reply: :heard(:hour, 3) })
 }

@@ -46,6 +46,35 @@ test "who with other topics is told to go on a line of its own, for free" {
   expect screen_after("Fox, who was the thief?\r", app).contains("You: Fox, who was the thief?")
 }
 
+test "a sentence with I in it has no preview, and doesn't question Imp" {
+  var app = App.new(:easy, 1)
+  for line in ["pig all", "bat all", "sun all", "moon all"] { enter(edit app, line) }
+  for line in [
+    "What did I hear?",
+    "What was I told?",
+    "What did I hear about the loot?",
+    "I heard",
+    "i thief and loot",
+  ] {
+    expect screen_after(line, app).lines()[21] == "> {line}"
+    screen = play(edit app, line)
+    expect screen.lines()[20] == `"i" could mean you or Imp. For Imp, type its name.`
+    expect read_cells(app.game.wall(), screen, "Imp") == ["?", "?", "·"]
+  }
+
+  last = play(edit app, "accuse imp baker pearl dawn")
+  expect last.contains("asked 12, par 12 ") and last.count("★") == 3
+}
+
+test "i is Imp among bare topics" {
+  var app = App.new(:easy, 1)
+  refused = play(edit app, "i w")
+  expect refused.contains("I never name my sources.") and refused.contains("asked 0,")
+  answered = play(edit app, "i t l")
+  expect answered.contains("It was a baker. They took the pearl.") and answered.contains("asked 2,")
+  expect play(edit app, "accuse i baker pearl dawn").contains("Solved!")
+}
+
 test "a reply goes into the notebook" {
   expect screen_after("k t\rk w\r").contains("└King       +3 baker")
 }
