@@ -212,6 +212,39 @@ test "a sentence is read as it's meant, or not at all" {
   }
 }
 
+// Returns none for a line that's refused.
+fn read_on(wall: Wall, line: Str) -> Command? {
+  parse(wall, line) catch _ { none }
+}
+
+test "a sentence that has a pronoun and no name questions nobody, with every mask on the wall" {
+  wall = deal(:hard, 7).wall
+  for pronoun in ["I", "me", "we", "us", "you", "he", "him", "she", "her", "it", "they", "them"] {
+    for (question, _) in english_questions(pronoun) {
+      expect (question, read_on(wall, question)) == (question, none)
+    }
+  }
+}
+
+test "i is read as imp if every other word is a topic, and otherwise the question is refused" {
+  wall = deal(:easy, 1).wall
+  bare: List<Str> = ["thief", "t", "loot", "lo", "hour", "hou", "all", "al", "who", "w"]
+  others = bare + sentence_words[..] + ["i", "imp", "pig", "zebra"]
+  first = each(others)
+  for words in [[first]] + others.map(second => List.filled(1, first) + [second]) {
+    for at in 0..=words.size {
+      line = (words[..at] + ["I,"] + words[at..]).join(" ")
+      meant = if words.all(it => bare.has(it)) {
+        read_on(wall, line.replace("I", "imp"))
+      } else {
+        none
+      }
+
+      expect (line, read_on(wall, line)) == (line, meant)
+    }
+  }
+}
+
 // "Who" is left out, since the screen gives it a meaning of its own.
 test "a question that's cut down to its first word is read as it's meant, or not at all" {
   for (question, meant) in english_questions("you") {
