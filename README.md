@@ -24,7 +24,7 @@ The eyewitness tells the truth, and hides among the suspects (`*`), which won't 
 | `hint` | get a nudge. If it lets slip who told a suspect, that goes in your notebook, in ink |
 | `help`, `new`, `quit` | see the rules, choose another case, or leave. The first two open a page that asks before it drops a case that you've worked on |
 
-Words can be cut short, as in `f w`, and `Fox, who told you?` works too. Up brings back a line, and Esc clears it. You get a star for solving the case, one for staying within par, and one for being right the first time with no hints. Par is revealed at the end. Until then, `par 10+` means that it's at least 10.
+Words can be cut short, as in `f w`, and `Fox, who told you?` works too. In a question, `i` is short for Imp only if every other word is thief, loot, hour, all or who, whole or cut short. So `i t l` asks Imp, while `What did I hear?` and `i thief and loot` are refused, for free. Up brings back a line, and Esc clears it. You get a star for solving the case, one for staying within par, and one for being right the first time with no hints. Par is revealed at the end. Until then, `par 10+` means that it's at least 10.
 
 "Heard enough" in the title means that only one answer fits your notebook, and that you can find it by following the story outward from each suspect. It's never early, but it can come several questions after a sharp player could know the answer. So waiting for it can cost you the star for par.
 
@@ -104,6 +104,6 @@ These use dealt cases of all three levels:
 
 In a sample case that's been worked on, each ASCII key and some others are pressed on each page. None may lose the case but Ctrl-C and a `y` that's asked for. Once it's won or lost, none may change the screen but Ctrl-C, 1, 2, 3 and q.
 
-Questions are built from a small grammar, and each has to be read as it's meant or not at all. Shortened words, rubbing out, the wording of hints and verdicts, a theory's colors and refusals, and the other keys are tested on fixed examples.
+Questions are built from a small grammar, and each has to be read as it's meant or not at all. One that has a pronoun in place of a name has to be refused. Shortened words, rubbing out, the wording of hints and verdicts, a theory's colors and refusals, and the other keys are tested on fixed examples.
 
 NOTES.md has the decisions that the spec left open.

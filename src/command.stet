@@ -110,6 +110,10 @@ fn parse_question(wall: Wall, words: [Str]) -> Command {
 
   [place] = places else fail Unclear { message: "Name one mask and a topic." }
   name = wall.name(place)
+  if words.has("i") and not in_full.all(word => word == "MASK" or is_topic(word)) {
+    fail Unclear { message: "\"i\" could mean you or {name}. For {name}, type its name." }
+  }
+
   if lists_who_with_details(in_full) { fail who_goes_alone(name) }
   question = simplify(in_full)
   if question.is_empty() {
@@ -127,12 +131,12 @@ fn parse_question(wall: Wall, words: [Str]) -> Command {
   :ask(place, topics)
 }
 
+fn is_topic(word: Str) -> Bool { word is "who" | "all" or Detail.from_name(word) is not none }
+
 // Whether the line is just the mask, "who" and other topics, in any order.
 fn lists_who_with_details(words: [Text]) -> Bool {
   others = words.filter(word => word != "MASK" and word != "who")
-  words.has("who")
-    and not others.is_empty()
-    and others.all(word => word == "all" or Detail.from_name(word) is not none)
+  words.has("who") and not others.is_empty() and others.all(word => is_topic(word))
 }
 
 fn who_goes_alone(name: Str) -> Unclear {
