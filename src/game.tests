@@ -99,6 +99,47 @@ test "hints lead to enough clues within par, and then to the eyewitness" (
   expect game.has_earned(:within_par) and not game.has_earned(:clean)
 }
 
+fn fully_asked(level: Level, number: Int) -> Game {
+  var game = Game.dealt(level, number)
+  for question in game.case.wall.available_questions() { _ = game.ask(question) }
+  game
+}
+
+// Returns the suspects as hints come to them: those that are cleared, and then the one that's
+// named.
+fn hinted_order(take start: Game) -> List<Place> {
+  var game = start, order = List<Place>()
+  loop {
+    match game.hint() {
+      :try_asking(_) => panic("everything was asked")
+      :cleared(clue) => order.push(clue.place)
+      :work_back(named) => return order + [named]
+    }
+  }
+}
+
+fn suspects_on(wall: Wall) -> List<Place> {
+  List.filled_by(wall.masks.size, place => Size(place)).filter(it => wall.masks[it].is_suspect)
+}
+
+test "hints don't clear the suspects in the wall's reading order" {
+  set_time_limit(120s)
+  var times_first = [0; 5], in_reading_order = 0
+  for number in 1..=200 {
+    game = fully_asked(:hard, number)
+    (order, suspects) = (hinted_order(game), suspects_on(game.case.wall))
+    expect order.sorted() == suspects and order[4] == game.case.rumor.solution.witness
+    times_first[suspects.find(order[0]) else panic("it's a suspect")] += 1
+    if order[..4].is_sorted() { in_reading_order += 1 }
+  }
+
+  expect times_first.all(count => count >= 20) and in_reading_order <= 25
+}
+
+test "a case that's played again gives the same hints" (level: Level, number: Int) {
+  expect hinted_order(fully_asked(level, number)) == hinted_order(fully_asked(level, number))
+}
+
 // Everything that's dealt, as numbers, so that renaming a field changes nothing.
 fn dealt_numbers(game: Game) -> List<Int> {
   var numbers: List<Int> = [game.par]
