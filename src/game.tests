@@ -1,4 +1,5 @@
 import ./model { fitting_solutions }
+import ./notebook_view { row_order }
 import ./samples { bat, cat, fox, king, owl, sample_case, truth }
 import ./story { Story }
 
@@ -134,6 +135,55 @@ test "hints don't clear the suspects in the wall's reading order" {
   }
 
   expect times_first.all(count => count >= 20) and in_reading_order <= 25
+}
+
+// Returns the masks in each order that a player can see.
+fn orders_on_show(game: Game) -> List<(Text, List<Place>)> {
+  wall = game.wall()
+  places = List.filled_by(wall.masks.size, place => Size(place))
+  [
+    ("rows", places),
+    ("columns", places.sorted_by(it => wall.masks[it].column)),
+    ("notebook", row_order(wall, game.notebook)),
+    ("names", places.sorted_by(it => wall.name(it))),
+  ]
+}
+
+// Whether each count is within four standard deviations of an even share.
+fn is_even(counts: [Int]) -> Bool {
+  (total, shares) = (counts.sum(), counts.size)
+  counts.all(count => (count * shares - total).pow(2) <= 16 * total * (shares - 1))
+}
+
+test "in any order on show, a hint is as likely to clear one innocent suspect as another" {
+  set_time_limit(120s)
+  level = each(Level.medium, :hard)
+  var tallies = Map<Text, List<Int>>()
+  for number in 1000..1150 {
+    var game = fully_asked(level, number), left = suspects_on(game.case.wall)
+    witness = game.case.rumor.solution.witness
+    while left.size > 2 {
+      orders = orders_on_show(game)
+      :cleared(clue) = game.hint() else panic("an innocent suspect is left")
+      for (name, order) in orders {
+        suspects = order.filter(it => left.has(it))
+        innocent = suspects.filter(it => it != witness)
+        at = innocent.find(clue.place) else panic("it's innocent")
+        witness_at = suspects.find(witness) else panic("it's never cleared")
+        for title in [name, "{name}, with the eyewitness at {witness_at}"] {
+          edit counts =
+            tallies.get_or_insert("{left.size} by {title}", List.filled(innocent.size, 0))
+          counts[at] += 1
+        }
+      }
+
+      left.retain(it => it != clue.place)
+    }
+  }
+
+  for title, counts in tallies {
+    expect (title, counts, is_even(counts)) == (title, counts, true)
+  }
 }
 
 test "a case that's played again gives the same hints" (level: Level, number: Int) {
