@@ -22,6 +22,7 @@
 11. **A theory tells me only what follows from the wall, my notebook and my arrows,** whether or not it's right.
 12. **Supposing about any mask is free,** and never changes my notebook, pencil marks, count, tries or stars.
 13. **A theory about a suspect that no hint has cleared is about what it saw,** and reads so, whatever I've penciled and whether or not it's the eyewitness.
+14. **A hint that clears a suspect tells me who told that suspect,** and no more about which of the others is the eyewitness.
 
 ## Other rules that a player would notice
 - A line that asks about several details counts a question for each new one. A blurted detail is free. Who told a mask has to be asked on a line of its own. A line that's just a mask, `who`, and one or more of thief, loot, hour and all, in any order, is told so, for free. The owner has decided that other lists of topics, like `fox thief all`, stay refused with "Ask for thief, loot, hour, all or who".
@@ -31,6 +32,7 @@
 - "Heard enough" and "your own notebook rules that out" err on the side of silence, so a sharp player may know the answer before the game says so. The owner has decided that "heard enough" stays so, since it marks when a player can finish by following the story outward.
 - Par is halfway between a set of questions that would do in hindsight and all of the available ones. The floor that's shown during play is half of the available ones. The owner has decided that par stays hidden until the end: it can point to the eyewitness, and rule 7 gets no exception.
 - A hint suggests a question until the game says "heard enough". Then each one clears a suspect and lets slip its teller, and the last names the eyewitness. None gives the event.
+- Each innocent suspect that's left is as likely to be cleared as another. The order goes by the level and the number, so a case that's played again gives the same one.
 - A teller that a hint lets slip is in ink, and is drawn like any other, though the suspect keeps its `*`. It counts as no question, and nothing is blurted with it. Asking that suspect who told it is still refused, for free.
 - In the notebook, a mask that's more than six tellers down a chain starts again at the margin and names its teller, as in `Imp ←Owl`.
 - A reply hides a pencil mark on the same question, and a new note on it is refused. The game never checks pencil marks against the rumor. A theory follows the penciled arrows that are on show, and neither uses nor checks a penciled word.

@@ -100,6 +100,7 @@ These use dealt cases of all three levels:
 - That each level's cases and pars are as they were, for eleven case numbers.
 - That each line costs exactly what it should, and that the stars follow, by a separate model.
 - That the dealer finds a case, for every eyewitness and event, and that the wall is as its level says. Dealt cases are also compared with a model that tries every route.
+- That the suspect that a hint clears doesn't point to the eyewitness. Over several hundred cases, the innocent ones that are left have to be cleared about equally often, by their order on the wall, in the notebook and by name. A case that's played again has to give the same order.
 - That asking everything brings "heard enough", that par can be met, and that hints lead there.
 
 In a sample case that's been worked on, each ASCII key and some others are pressed on each page. None may lose the case but Ctrl-C and a `y` that's asked for. Once it's won or lost, none may change the screen but Ctrl-C, 1, 2, 3 and q.

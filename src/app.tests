@@ -3,7 +3,7 @@ import ./deal { deal }
 import ./game { Award }
 import ./player { Move, enter, random_moves }
 import ./story { Sketch }
-import ./samples { bat, cat, fox, king, pig, sample_case, sample_wall }
+import ./samples { bat, cat, fox, king, sample_case, sample_wall }
 
 fn after(lines: [Str]) -> App {
   var app = App { level: :easy, number: 1, game: Game.new(sample_case()) }
@@ -50,9 +50,9 @@ test "the player is told once that they've heard enough" {
 test "a hint suggests a question, or inks in a suspect's teller" {
   expect last_said(["hint"]).starts_with("Try asking: Fox, ")
   asked: List<Str> = ["f a", "k a", "o a", "p a", "c a", "b a", "k w", "o w", "p w"]
-  expect last_said(asked + ["hint"]) == `Cat didn't see it. It lets slip: "I had it from Pig."`
+  expect last_said(asked + ["hint"]) == `Bat didn't see it. It lets slip: "I had it from Cat."`
   expect after(asked + ["hint"]).game.notebook
-    == after(asked).game.notebook + [Clue { place: cat, reply: :told_by(pig) }]
+    == after(asked).game.notebook + [Clue { place: bat, reply: :told_by(cat) }]
   expect after(asked + ["hint"]).pencil.is_empty()
   expect last_said(asked + ["hint", "hint", "hint"]).starts_with("That leaves Fox.")
   expect not after(["hin", "hi fox"]).game.has_had_hint
@@ -109,8 +109,8 @@ test "a refused theory is told what an accusation would be, and leaves the last 
 
 test "a theory stays when a hint clears its suspect, and that suspect can have another" {
   asked: List<Str> = ["f a", "k a", "o a", "p a", "c a", "b a", "k w", "o w", "p w"]
-  expect theory_after(asked + ["sup cat", "hint"])?.source == cat
-  expect theory_after(asked + ["sup bat", "hint", "sup cat"])?.source == cat
+  expect theory_after(asked + ["sup bat", "hint"])?.source == bat
+  expect theory_after(asked + ["sup cat", "hint", "sup bat"])?.source == bat
 }
 
 test "a theory outlasts a wrong accusation, but not the case" {
@@ -158,15 +158,21 @@ fn Bill.charge_questions(edit self, wall: Wall, place: Place, topics: [Topic]) {
   @answered.add_all(fresh)
 }
 
-// It's the first suspect on the wall that's left, other than the eyewitness, and it's free.
-fn Bill.clear_suspect(edit self, case: Case) {
+// It's any one suspect that's left, other than the eyewitness, and it's free. The notebook's latest
+// clue says which.
+fn Bill.clear_suspect(edit self, case: Case, notebook: [Clue]) {
+  var left = List<Question>()
   for place, mask in case.wall.masks {
     question = Question { place, topic: :teller }
     if mask.is_suspect and place != case.rumor.solution.witness and not @answered.has(question) {
-      @answered.add(question)
-      return
+      left.push(question)
     }
   }
+
+  if left.is_empty() { return }
+  @answered.add(
+    left.first_where(it => notebook.last()?.question() == it) else panic("none was cleared")
+  )
 }
 
 test "every line costs what the rules say, and the stars follow" (
@@ -179,8 +185,9 @@ test "every line costs what the rules say, and the stars follow" (
   for move in random_moves(case.wall, seed) + [:accuse(case.rumor.solution), :hint] {
     is_over = bill.tries.size == 3 or bill.tries.has(case.rumor.solution)
     if not is_over { bill.charge(case.wall, move) }
-    if not is_over and move is :hint and app.game.has_heard_enough { bill.clear_suspect(case) }
+    clears = not is_over and move is :hint and app.game.has_heard_enough
     enter(edit app, move.line(case.wall))
+    if clears { bill.clear_suspect(case, app.game.notebook) }
     expect bill == Bill {
       answered: Set.of(app.game.notebook.map(clue => clue.question())),
       questions: app.game.questions_asked,

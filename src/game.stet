@@ -2,6 +2,7 @@
 // so the interface can learn about it only from what's public here.
 part secrecy
 
+import random
 import ./case { Case }
 import ./deal { Level, deal }
 import ./deduce { fits, rules_out, settles }
@@ -15,6 +16,9 @@ pub type Game {
   case: Case,
   // How many questions a careful player should need. It depends on the rumor, so it's secret too.
   par: Size,
+  // It decides which suspect each hint clears. That's secret as well, or a player could tell the
+  // eyewitness by its being passed over.
+  hint_seed: u64,
   // The replies so far, in the order that they were given, with the tellers that hints let slip.
   pub readonly notebook: List<Clue> = [],
   pub readonly questions_asked: Size = 0,
@@ -39,24 +43,30 @@ pub type Game {
 // No case on this wall has a lower par.
 fn lowest_par(wall: Wall) -> Int { wall.available_questions().size / 2 }
 
-pub fn Game.new(take case: Case) -> Game {
+pub fn Game.new(take case: Case, hint_seed: u64 = 0) -> Game {
   claim result.notebook.is_empty() and result.accusations.is_empty()
   claim result.questions_asked == 0 and not result.has_had_hint
 
   // This is halfway from what hindsight needs to asking everything, so it can always be met.
   par = (case.missing_clues([]).size + case.wall.available_questions().size) / 2
-  Game { case, par }
+  Game { case, par, hint_seed }
 }
 
-pub fn Game.dealt(level: Level, number: Int) -> Game { Game.new(deal(level, number)) }
+pub fn Game.dealt(level: Level, number: Int) -> Game {
+  // The dealer has a stream for each level. Hints take the next ones, so as not to echo its draws.
+  var rng = random.stream(number, Level.all.size + Int(level))
+  Game.new(deal(level, number), rng.next())
+}
 
 pub fn Game.wall(self) -> read Wall { @case.wall }
 
 pub spec fn Game.has_same_case(self, other: Game) -> Bool {
-  identical(@case, other.case) and @par == other.par
+  identical(@case, other.case) and @par == other.par and @hint_seed == other.hint_seed
 }
 
-pub spec fn Game.is_as_dealt(self) -> Bool { identical(self, Game { case: @case, par: @par }) }
+pub spec fn Game.is_as_dealt(self) -> Bool {
+  identical(self, Game { case: @case, par: @par, hint_seed: @hint_seed })
+}
 
 pub fn Game.is_solved(self) -> Bool { @accusations.has(@case.rumor.solution) }
 
@@ -268,14 +278,15 @@ pub fn Game.hint(edit self) -> Hint {
   if @case.missing_clues(@notebook).first() is some(clue) { return :try_asking(clue.question()) }
 
   witness = @case.rumor.solution.witness
+  var left = List<Question>()
   for place, mask in @case.wall.masks {
     question = Question { place, topic: :teller }
-    if mask.is_suspect and place != witness and @noted(question) is none {
-      clue = @case.rumor.answer(question)
-      @notebook.push(clue)
-      return :cleared(clue)
-    }
+    if mask.is_suspect and place != witness and @noted(question) is none { left.push(question) }
   }
 
-  :work_back(witness)
+  if left.is_empty() { return :work_back(witness) }
+  var rng = random.stream(@hint_seed, left.size)
+  clue = @case.rumor.answer(left[rng.below(left.size)])
+  @notebook.push(clue)
+  :cleared(clue)
 }

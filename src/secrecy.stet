@@ -7,7 +7,7 @@ pub spec fn look_alike(a: Game, b: Game) -> Bool {
   not a.is_over()
     and not b.is_over()
     and a.case.wall == b.case.wall
-    and identical(a, Game { ..b, case: a.case, par: a.par })
+    and identical(a, Game { ..b, case: a.case, par: a.par, hint_seed: a.hint_seed })
 }
 
 // This has to list every public method that reads a game.
@@ -23,12 +23,12 @@ pub proof fn looking_tells_nothing(a: Game, b: Game, question: Question, award: 
     and a.noted(question) == b.noted(question)
 }
 
-pub fn new_games_look_alike(a: Case, b: Case) -> ProofOnly<Bool> fails nothing {
+pub fn new_games_look_alike(a: Case, b: Case, seeds: (u64, u64)) -> ProofOnly<Bool> fails nothing {
   proved require a.wall == b.wall
 
   claim result
 
-  (from_a, from_b) = (Game.new(a), Game.new(b))
+  (from_a, from_b) = (Game.new(a, seeds.0), Game.new(b, seeds.1))
   proof_only(look_alike(from_a, from_b))
 }
 
