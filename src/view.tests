@@ -247,6 +247,20 @@ fn play(edit app: App, line: Str) -> Text {
   render(edit app, edit session)
 }
 
+test "accusing a suspect that a hint has cleared is free, even on the last try" {
+  first = ["note king imp", "accuse king baker pearl noon", "accuse king giant crown night"]
+  var app = fully_asked(:easy, 1, first)
+  hinted = play(edit app, "hint")
+  expect hinted.contains("King didn't see it.") and hinted.lines()[0].ends_with("tries 1")
+  for line in ["accuse king mouse bead dawn", "accuse king baker pearl noon"] {
+    rows = play(edit app, line).lines()
+    expect rows[20] == "King heard it from Imp, so it didn't see it."
+    expect rows[0].ends_with("tries 1") and rows[21] == ">"
+  }
+
+  expect play(edit app, "accuse imp baker pearl dawn").contains("Solved!")
+}
+
 // The row under the board, which has the legend or a theory's verdict.
 fn verdict_on(screen: Str) -> Text {
   screen.lines().first_where(row => row.starts_with("Supposing ") or row.starts_with("── "))
