@@ -1,7 +1,7 @@
 import ./case { Case }
 import ./deal { deal }
 import ./game { Award }
-import ./player { Move, enter, random_moves }
+import ./player { Move, asking_everything, enter, random_moves }
 import ./story { Sketch }
 import ./samples { bat, cat, fox, king, sample_case, sample_wall }
 
@@ -132,7 +132,10 @@ fn Bill.charge(edit self, wall: Wall, move: Move) {
     :ask(place, topics) => @charge_questions(wall, place, topics)
     :ask_all(place) =>
       @charge_questions(wall, place, wall.masks[place].speaks_of.map(it => Topic.detail(it)))
-    :accuse(guess) => if wall.masks[guess.witness].is_suspect { @tries.push_unique(guess) }
+    :accuse(guess) => {
+      is_cleared = @answered.has(Question { place: guess.witness, topic: :teller })
+      if wall.masks[guess.witness].is_suspect and not is_cleared { @tries.push_unique(guess) }
+    }
     :hint => @has_had_hint = true
     else => {}
   }
@@ -175,6 +178,11 @@ fn Bill.clear_suspect(edit self, case: Case, notebook: [Clue]) {
   )
 }
 
+// Random moves seldom get as far as the hints that clear a suspect, so some games begin with those.
+fn opening(wall: Wall, hints: Size) -> List<Move> {
+  if hints == 0 { [] } else { asking_everything(wall) + List.filled(hints, Move.hint) }
+}
+
 test "every line costs what the rules say, and the stars follow" (
   level: Level,
   number: CaseNumber,
@@ -182,7 +190,8 @@ test "every line costs what the rules say, and the stars follow" (
 ) {
   case = deal(level, number)
   var app = App.new(level, number), bill = Bill {}
-  for move in random_moves(case.wall, seed) + [:accuse(case.rumor.solution), :hint] {
+  moves = opening(case.wall, each(0, level.suspects / 2)) + random_moves(case.wall, seed)
+  for move in moves + [:accuse(case.rumor.solution), :hint] {
     is_over = bill.tries.size == 3 or bill.tries.has(case.rumor.solution)
     if not is_over { bill.charge(case.wall, move) }
     clears = not is_over and move is :hint and app.game.has_heard_enough

@@ -215,6 +215,12 @@ pub fn Game.accuse(edit self, guess: Solution) -> Verdict {
 
   claim (result is :right) == (guess == @case.rumor.solution)
   claim @is_solved() == (result is :right)
+
+  // A mask whose teller is in the notebook only heard the story, so accusing it costs nothing.
+  claim every clue in old @notebook {
+    if clue.place == guess.witness and clue.reply is :told_by(_) { identical(self, old self) }
+  }
+
   claim (result is :not_a_suspect | :tried_before) == not (old self).uses_a_try(guess)
   claim every rumor: Rumor {
     if result is :contradicted and fits(@case.wall, @notebook, rumor) { rumor.solution != guess }
