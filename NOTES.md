@@ -14,7 +14,7 @@
 3. **My notebook is true.** It holds just the replies that I was given, and loses none. A teller that a hint lets slip is such a reply: it's true, and it stays for the rest of the case.
 4. **The game doesn't mislead me.** When it says that I've heard enough, only one answer fits my notebook. It never says that my notebook rules out an answer that fits it.
 5. **The right answer wins, and no other does.**
-6. **A slip costs me nothing.** A line that isn't understood, a question that's refused and one that I've already asked aren't counted.
+6. **A slip costs me nothing.** A line that isn't understood, a question that's refused and one that I've already asked aren't counted. Nor is an accusation of a mask that my notebook shows only heard the story.
 7. **Nothing is given away.** Until the case is over, the screen shows no more of it than I've asked for. An accusation asks whether it's right, and a hint asks for what a hint gives (see below). "Heard enough" and "your own notebook rules that out" are no exceptions, since they follow from the wall and my notebook alone.
 8. **No single key, but Ctrl-C, throws away a case that I've worked on,** and going back finds it exactly as I left it.
 9. **A level and a number always deal the same case,** with the same par, in every version.
@@ -27,7 +27,7 @@
 ## Other rules that a player would notice
 - A line that asks about several details counts a question for each new one. A blurted detail is free. Who told a mask has to be asked on a line of its own. A line that's just a mask, `who`, and one or more of thief, loot, hour and all, in any order, is told so, for free. The owner has decided that other lists of topics, like `fox thief all`, stay refused with "Ask for thief, loot, hour, all or who".
 - Only common ways of putting a question are understood. Any other sentence is refused, for free, and never guessed at. So is a line that could mean two things, like `fox what` or `fox who thief`. A detail that's only mentioned, like the thief in "what did the thief take?", isn't asked about.
-- Accusing a mask that isn't a suspect, or repeating an accusation, doesn't use up a try.
+- Accusing a mask that isn't a suspect or one that a hint has cleared, or repeating an accusation, doesn't use up a try. A cleared suspect gets "King heard it from Imp, so it didn't see it.", even for an accusation that's been tried before. A try that was used before the hint isn't given back, and a penciled teller clears nobody.
 - A wrong accusation is told only whether the notebook already ruled it out, and not which part was wrong.
 - "Heard enough" and "your own notebook rules that out" err on the side of silence, so a sharp player may know the answer before the game says so. The owner has decided that "heard enough" stays so, since it marks when a player can finish by following the story outward.
 - Par is halfway between a set of questions that would do in hindsight and all of the available ones. The floor that's shown during play is half of the available ones. The owner has decided that par stays hidden until the end: it can point to the eyewitness, and rule 7 gets no exception.

@@ -20,7 +20,7 @@ The eyewitness tells the truth, and hides among the suspects (`*`), which won't 
 | `fox who` | ask who told Fox |
 | `note fox wig`, `note fox goat` | pencil in a guess at what Fox heard, or which neighbor told it. The same note again rubs it out |
 | `suppose imp baker noon` | try out a theory about any mask, for free. `suppose` alone puts it away |
-| `accuse imp baker brush noon` | name the eyewitness and the event. You have three tries |
+| `accuse imp baker brush noon` | name the eyewitness and the event. You have three tries. Accusing a suspect that a hint has cleared doesn't use one |
 | `hint` | get a nudge. If it lets slip who told a suspect, that goes in your notebook, in ink |
 | `help`, `new`, `quit` | see the rules, choose another case, or leave. The first two open a page that asks before it drops a case that you've worked on |
 
@@ -63,7 +63,7 @@ The proofs start once a line or a key has been read, and stop before anything is
 **Winning, and what a line costs**
 - The right accusation wins, and no other does. Only that or the third try ends a case, and there's never a fourth.
 - Once a case is over, the game reveals the real solution, and what each mask really tells and who told it. A solved case earns the star for par just when your count is within the par that's revealed.
-- Only three things can change your count, tries, notebook or stars: a new question that the mask will answer, a new accusation of a suspect, and `hint`. No line takes more than one try, or counts more questions than it adds replies.
+- Only three things can change your count, tries, notebook or stars: a new question that the mask will answer, a new accusation of a suspect that no hint has cleared, and `hint`. No line takes more than one try, or counts more questions than it adds replies.
 - The `help` page asks before it drops an unfinished case that holds a reply, a pencil mark, a used try, a hint or a theory. Going back changes nothing in the case.
 
 **Hints**

@@ -98,7 +98,8 @@ fn understood(wall: Wall, line: Str) -> Command? {
   command.parse(wall, line) catch _ { none }
 }
 
-// Only a new question, a new accusation of a suspect or a hint can cost the player anything.
+// Only a new question, a new accusation of a suspect that isn't cleared, or a hint can cost the
+// player anything.
 spec fn is_free(game: Game, typed: Command?) -> Bool {
   match typed {
     some(:ask(place, topics)) => every topic in topics {
@@ -301,6 +302,7 @@ fn App.accuse(edit self, guess: Solution) {
     :contradicted => "No, and your own notebook rules that out. {left}"
     :wrong => "No, that isn't how it was. {left}"
     :not_a_suspect => speech.not_a_suspect(wall, guess.witness)
+    :cleared(teller) => speech.cleared(wall, guess.witness, teller)
     :tried_before => "You've tried that one already."
   })
 }

@@ -6,7 +6,7 @@ import random
 import ./case { Case }
 import ./deal { Level, deal }
 import ./deduce { fits, rules_out, settles }
-import ./rumor { Clue, Rumor, Solution }
+import ./rumor { Clue, Rumor, Solution, teller_of }
 import ./story { Habit }
 import ./wall { Place, Question, Wall, topics }
 
@@ -200,12 +200,14 @@ pub type Verdict =
   | right
   | contradicted  // It's wrong, and the notebook already showed that.
   | wrong
-  | not_a_suspect  // This and the next cost nothing.
+  | not_a_suspect  // This and those below cost nothing.
+  | cleared(teller: Place)
   | tried_before
 
 pub spec fn Game.uses_a_try(self, guess: Solution) -> Bool {
   guess.witness < @case.wall.masks.size
     and @case.wall.masks[guess.witness].is_suspect
+    and not @knows_teller(guess.witness)
     and not @accusations.has(guess)
 }
 
@@ -221,18 +223,23 @@ pub fn Game.accuse(edit self, guess: Solution) -> Verdict {
     if clue.place == guess.witness and clue.reply is :told_by(_) { identical(self, old self) }
   }
 
-  claim (result is :not_a_suspect | :tried_before) == not (old self).uses_a_try(guess)
+  claim if result is :cleared(teller) {
+    @notebook.has(Clue { place: guess.witness, reply: :told_by(teller) })
+  }
+
+  claim (result is :not_a_suspect | :cleared(_) | :tried_before) == not (old self).uses_a_try(guess)
   claim every rumor: Rumor {
     if result is :contradicted and fits(@case.wall, @notebook, rumor) { rumor.solution != guess }
   }
 
-  claim if result is :not_a_suspect | :tried_before {
+  claim if result is :not_a_suspect | :cleared(_) | :tried_before {
     identical(self, old self)
   } else {
     identical(self, Game { ..old self, accusations: old @accusations + [guess] })
   }
 
   if not @case.wall.masks[guess.witness].is_suspect { return :not_a_suspect }
+  if teller_of(@notebook, guess.witness) is some(teller) { return :cleared(teller) }
   if @accusations.has(guess) { return :tried_before }
   @accusations.push(guess)
   if guess == @case.rumor.solution { return :right }

@@ -67,6 +67,10 @@ pub fn not_a_suspect(wall: Wall, place: Place) -> Text {
   "{wall.name(place)} isn't a suspect (*), so it only heard the story."
 }
 
+pub fn cleared(wall: Wall, place: Place, teller: Place) -> Text {
+  "{wall.name(place)} heard it from {wall.name(teller)}, so it didn't see it."
+}
+
 fn saw_or_says(hearsay: Bool) -> Str {
   if hearsay { "says" } else { "saw" }
 }
