@@ -391,6 +391,27 @@ test "a theory can be followed across the largest wall, and outlasts a wrong acc
   expect rows[20] == "No, and your own notebook rules that out. 2 accusations left."
 }
 
+test "a theory that would all fit says so if it's been accused, whether typed or filled in" {
+  var app = App.new(:easy, 1)
+  for line in ["pig who", "bat who", "sun who", "moon who", "note king imp"] {
+    enter(edit app, line)
+  }
+
+  for (line, shown) in [
+    ("suppose imp giant crown night", "giant, crown, night: it all fits"),
+    ("accuse imp giant crown night", "giant, crown, night: already accused, and wrong"),
+    ("suppose imp giant crown dusk", "giant, crown, dusk: it all fits"),
+    ("suppose imp giant crown night", "giant, crown, night: already accused, and wrong"),
+    ("pig thief", "giant, crown, night: Pig would say giant, not guard"),
+    ("imp thief", "giant, crown, night: Imp would say giant, not baker"),
+    ("suppose imp crown night", "baker, crown, night: it all fits"),
+    ("accuse imp baker crown night", "baker, crown, night: already accused, and wrong"),
+    ("note king imp", "baker, crown, night: reaches 3 of 6, no clash"),
+  ] {
+    expect verdict_on(play(edit app, line)) == "Supposing Imp saw {shown}"
+  }
+}
+
 test "a theory about a mask that isn't a suspect is free, and counts as work" {
   var app = App.new(:easy, 1)
   empty = screen_after("", app)
