@@ -96,11 +96,13 @@ fn written(clues: [Clue], place: Int, detail: Detail) -> Rank? {
     .first_where(rank => clues.has(Clue { place, reply: :heard(detail, rank) }))
 }
 
-// `pencil` has just the marks that are on show, and `rows` the masks from the top row down.
+// `pencil` has just the marks that are on show, `wrong` the accusations that were told no, and
+// `rows` the masks from the top row down.
 pub fn supposing(
   wall: Wall,
   ink: [Clue],
   pencil: [Clue],
+  wrong: [Solution],
   rows: [Size],
   source: Int,
   typed: Sketch,
@@ -135,9 +137,14 @@ pub fn supposing(
   words = Detail.all.map(it => event[Int(it)].map(rank => it.word(rank)) else "?")
   is_cleared = ink.any(clue => clue.place == source and clue.reply is :told_by(_))
   verb = if wall.masks[source].is_suspect and not is_cleared { "saw" } else { "says" }
+  was_accused = wrong.any(
+    guess => guess.witness == source
+      and Detail.all.map(it => it.word(guess.event.rank(it))) == words
+  )
+
   outcome = clashes.first()
     else if verb == "saw" and reached == rows.size and not words.has("?") {
-      "it all fits"
+      if was_accused { "already accused, and wrong" } else { "it all fits" }
     } else {
       "reaches {reached} of {rows.size}, no clash"
     }

@@ -7,11 +7,12 @@ pub spec fn is_notebook_of(wall: Wall, clues: [Clue], truth: Rumor) -> Bool {
 }
 
 // Whatever mask is supposed, if it all fits, there's a rumor in which that mask is the eyewitness
-// of that event, and which gives every reply.
+// of that event, which gives every reply, and which no wrong accusation has ruled out.
 pub fn it_all_fits_is_never_wrong(
   wall: Wall,
   clues: [Clue],
   pencil: [Clue],
+  wrong: [Solution],
   rows: [Place],
   supposed: Theory,
   truth: Rumor,
@@ -33,7 +34,7 @@ pub fn it_all_fits_is_never_wrong(
     accounts.push(Account { teller, story, turn: version.distance })
   }
 
-  proof_only(fits(wall, clues, Rumor { solution, accounts }))
+  proof_only(fits(wall, clues, Rumor { solution, accounts }) and not wrong.has(solution))
 }
 
 // A theory is never worded as hearsay if its mask could be the eyewitness.

@@ -833,10 +833,17 @@ fn theorizing(case: Case, edit rng: Rng) -> List<Move> {
   moves + [:hint]
 }
 
-fn expect_theory_on(screen: Str, bare: Str, wall: Wall, source: Place, event: Sketch) {
+fn expect_theory_on(
+  screen: Str,
+  bare: Str,
+  wall: Wall,
+  wrong: [Solution],
+  source: Place,
+  event: Sketch,
+) {
   rows = read_rows(wall, bare)
   ink = read_notebook(wall, bare).keys()
-  shown = supposing(wall, ink, read_pencil(wall, bare).keys(), rows, source, event)
+  shown = supposing(wall, ink, read_pencil(wall, bare).keys(), wrong, rows, source, event)
   expect verdict_on(screen) == shown.verdict and read_rows(wall, screen) == rows
   for place in rows {
     name = wall.name(place)
@@ -866,10 +873,41 @@ test "a theory's cells and verdict are what a slow model makes of the screen" (
 
     (screen, bare) = (screen_after("", app), screen_after("", other))
     if held is some((source, event)) {
-      expect_theory_on(screen, bare, case.wall, source, event)
+      expect_theory_on(screen, bare, case.wall, [], source, event)
     } else {
       expect verdict_on(screen) == verdict_on(bare)
       expect screen.lines()[..level.rows * 6] == bare.lines()[..level.rows * 6]
+    }
+  }
+}
+
+// Every arrow is true and just one question is asked, so that wrong theories can fit it all.
+test "the slow model agrees about theories that are, or are nearly, wrong accusations" (
+  level: Level,
+  number: CaseNumber,
+  seed: Int,
+) {
+  set_time_limit(120s)
+  case = deal(level, number)
+  truth = case.rumor.solution
+  var app = App.new(level, number), rng = random.new(seed), wrong = List<Solution>()
+  for place, account in case.rumor.accounts {
+    if account.teller is some(it) { enter(edit app, Move.note_teller(place, it).line(case.wall)) }
+  }
+
+  question = rng.choice(case.wall.available_questions()) else panic("there's nothing to ask")
+  enter(edit app, Move.ask(question.place, [question.topic]).line(case.wall))
+  guesses = List.filled_by(4, _ => near_miss(case, edit rng)).filter(it => it != truth)
+  for accused in guesses.first_items(2) {
+    enter(edit app, Move.accuse(accused).line(case.wall))
+    wrong.push(accused)
+    for guess in guesses + [truth, Solution { ..accused, witness: truth.witness }] {
+      Story { thief, loot, hour } = guess.event
+      for event in [Sketch { thief, loot, hour }, with_gaps(guess.event, edit rng)] {
+        var trying = copy app
+        screen = play(edit trying, Move.suppose(guess.witness, event).line(case.wall))
+        expect_theory_on(screen, screen_after("", app), case.wall, wrong, guess.witness, event)
+      }
     }
   }
 }
