@@ -1,7 +1,6 @@
 # Notes
 
 ## Open questions about the spec
-- **Can it "all fit" when the theory's mask can't be the eyewitness?** The ticket gives a theory with "says" the same verdicts as one with "saw", but rule 10 outranks it. Such a mask heard the story from another, so it can reach the whole wall only along a wrong penciled arrow. Where a suspect would get "it all fits", it gets "reaches 6 of 6, no clash".
 - **What does the eyewitness say when it's asked who told it?** If it owned up, following the tellers back would solve every case. So a few masks in each case are *suspects*, which won't name a teller, and the eyewitness is one of them. Most masks also keep quiet about a detail. The questions that are left are the spec's "available questions", and the screen shows which they are.
 - **What's a candidate?** An eyewitness and an event, with any route by which the story could have spread. The player needn't name the route, so a case may leave part of it open.
 - **Are the habits secret?** No. Each is shown under its mask.
@@ -18,8 +17,8 @@
 7. **Nothing is given away.** Until the case is over, the screen shows no more of it than I've asked for. An accusation asks whether it's right, and a hint asks for what a hint gives (see below). "Heard enough" and "your own notebook rules that out" are no exceptions, since they follow from the wall and my notebook alone.
 8. **No single key, but Ctrl-C, throws away a case that I've worked on,** and going back finds it exactly as I left it.
 9. **A level and a number always deal the same case,** with the same par, in every version.
-10. **"It all fits" is never wrong:** that eyewitness and event could have given every reply in my notebook. The true answer, along true arrows, never clashes.
-11. **A theory tells me only what follows from the wall, my notebook and my arrows,** whether or not it's right.
+10. **"It all fits" is never wrong:** that eyewitness and event could have given every reply in my notebook, and I haven't accused them and been told no. The true answer, along true arrows, never clashes.
+11. **A theory tells me only what follows from the wall, my notebook, my arrows and my wrong accusations,** whether or not it's right.
 12. **Supposing about any mask is free,** and never changes my notebook, pencil marks, count, tries or stars.
 13. **A theory about a suspect that no hint has cleared is about what it saw,** and reads so, whatever I've penciled and whether or not it's the eyewitness.
 14. **A hint that clears a suspect tells me who told that suspect,** and no more about which of the others is the eyewitness.
@@ -39,6 +38,8 @@
 - A theory's words are read, and refused, as an accusation's are, except that it asks for "a mask" if none is named, and skips "says" as well as "saw", so that its preview can be typed. Which of the two is typed makes no difference. A refused line leaves the theory as it was. `suppose` can be cut to `sup`, while `s` and `su` mean Sun.
 - A theory never guesses an arrow, and ignores any that points at its own mask, inked or penciled. A mask passes on what the theory gives it, even where its reply disagrees.
 - Of several clashes, the verdict names the one that's fewest arrows from the theory's mask, then highest in the notebook, then leftmost.
+- The owner has decided that a theory with "says" never gets "it all fits", and keeps "reaches 6 of 6, no clash" when it reaches every mask.
+- "Already accused, and wrong" only ever takes the place of "it all fits". It goes by the theory's mask and three details, whether typed or filled in from the notebook, and changes no cell.
 - A theory stays through `help`, hints and a wrong accusation. It goes when the case ends.
 - Like a note, `suppose` gets one row from the narrator and isn't echoed. Its preview has just the words that were typed, without those that the notebook fills in. With none, it's "Suppose Echo saw it." or "Suppose Goat says it."
 - Every suspect talks about the same number of details, and never all three. In every case, each detail is told wrong by some mask that will talk about it.

@@ -36,13 +36,13 @@ Words can be cut short, as in `f w`, and `Fox, who told you?` works too. In a qu
     3?baker    what the mask would say, and you can still ask
     3·baker    what it would say, but it won't tell
 
-A penciled word stays on show, and is neither used nor checked. The legend gives way to a verdict, which keeps up as you ask, note and take hints:
+A penciled word stays on show, and is neither used nor checked. The legend gives way to a verdict, which keeps up as you ask, note, accuse and take hints:
 
     Supposing Imp saw baker, pearl, tea: Sun would say tea, not dawn
     Supposing Imp saw baker, pearl, dawn: it all fits
     Supposing Imp saw baker, pearl, ?: reaches 3 of 6, no clash
 
-The first names the clash that's nearest the first mask, which may come of a wrong penciled arrow. The second needs every mask reached and all three details known. It means that the theory could be right, and others may fit too until you've asked more.
+The first names the clash that's nearest the first mask, which may come of a wrong penciled arrow. The second needs every mask reached and all three details known. It means that the theory could be right, and others may fit too until you've asked more. If you've accused that mask of that story and been told no, it says "already accused, and wrong" instead.
 
 To work back along one branch, suppose about a mask that isn't a suspect, or one that a hint has cleared. The words are then what that mask *says*, so its own habit isn't applied to them again. If Goat won't tell you the loot, but told Fox, who will, try `suppose goat wig` and `suppose goat brush`:
 
@@ -74,11 +74,11 @@ The proofs start once a line or a key has been read, and stop before anything is
 **Theories**
 - Supposing leaves your notebook, pencil marks, count, tries and stars alone.
 - A theory about any mask stays on show until you replace it or put it away, or the case ends.
-- "It all fits" is never wrong: that eyewitness and event could have given every reply in your notebook.
-- If you suppose what a mask really tells, whole or in part, and your penciled arrows are right, nothing clashes.
+- "It all fits" is never wrong: that eyewitness and event could have given every reply in your notebook, and aren't one of your wrong accusations.
+- If you suppose what a mask really tells, whole or in part, and your penciled arrows are right, nothing clashes, and it isn't called a wrong accusation.
 - A mask that could be the eyewitness always gets "saw", and never "says".
 
-"No clash" isn't proved. It's only tested that a theory reaches every mask that it should, that a clash is noticed, and that the nearest one is named. It's also only tested that the verdict is worked out from the words that you typed, your notebook and your arrows.
+"No clash" isn't proved. It's only tested that a theory reaches every mask that it should, that a clash is noticed, and that the nearest one is named. Which theories get "already accused, and wrong" is only tested too. It's also only tested that the verdict is worked out from the words that you typed, your notebook, your arrows and your accusations.
 
 **Giving nothing away**
 - Until the case is over, the game tells you only what follows from the wall, your moves and the replies that you got. That includes "heard enough", the floor for par, the answer to a wrong accusation, and what a theory has each mask say. Hints are left out of this proof, since they're chosen by looking at what really happened.
@@ -94,7 +94,7 @@ The dealer draws again until a case passes two checks. Each is proved never to p
 These use dealt cases of all three levels:
 
 - That the masks' words, the notebook's cells and branches and the wall's arrows show just the replies that you were given. They're read back off an 80 by 24 screen after each move of a generated game, and the drawings again once a case is solved. One such game takes every hint that clears a suspect, among notes about their tellers.
-- That a theory's cells and verdict are what a slow model makes of the rest of the screen, after each move of a generated game, and that it stays on show for as long as it should.
+- That a theory's cells and verdict are what a slow model makes of the rest of the screen, after each move of a generated game, and that it stays on show for as long as it should. The model is also given wrong accusations, with theories that match them or nearly do.
 - That each pencil mark shows until its own question is answered.
 - That the screen gives nothing away. Two cases on one wall have to look the same, colors and previews included, while the player avoids hints and whatever tells them apart. The compiler also keeps the interface from reading the rumor directly.
 - That each level's cases and pars are as they were, for eleven case numbers.

@@ -23,7 +23,7 @@ pub fn it_all_fits_is_never_wrong(
   claim result
 
   trial = follow(wall, clues, pencil, supposed)
-  if trial.finding(clues, rows) is not :all_fits { return proof_only(true) }
+  if trial.finding(clues, wrong, rows) is not :all_fits { return proof_only(true) }
   event = trial.theory.event.whole() else return proof_only(false)
   solution = Solution { witness: supposed.source, event }
   var accounts = List<Account>()
@@ -45,11 +45,13 @@ pub proof fn the_eyewitness_is_never_hearsay(wall: Wall, clues: [Clue], rumor: R
 }
 
 // For a mask other than the eyewitness, the true answer is what it really tells. Details may be
-// left out, and any words may be in pencil. Arrows have to be true.
+// left out, and any words may be in pencil. Arrows have to be true. Nor is it ever taken for an
+// accusation that was wrong.
 pub fn the_true_answer_never_clashes(
   wall: Wall,
   clues: [Clue],
   pencil: [Clue],
+  wrong: [Solution],
   rows: [Place],
   supposed: Theory,
   truth: Rumor,
@@ -77,8 +79,10 @@ pub fn the_true_answer_never_clashes(
     is_true_version(wall, clues, pencil, trial, truth, place)
   }
 
-  finding = trial.finding(clues, rows)
-  proof_only(finding is not :clash(_))
+  finding = trial.finding(clues, wrong, rows)
+  proof_only(
+    finding is not :clash(_) and (finding is not :already_accused or wrong.has(truth.solution))
+  )
 }
 
 proof fn is_true_version(

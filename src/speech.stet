@@ -94,6 +94,7 @@ pub fn verdict(wall: Wall, trial: Trial, finding: Finding) -> Text {
     :clash(Clash { place, detail, supposed, replied }) =>
       "{wall.name(place)} would say {detail.word(supposed)}, not {detail.word(replied)}"
     :all_fits => "it all fits"
+    :already_accused => "already accused, and wrong"
     :no_clash(reached) => "reaches {reached} of {wall.masks.size}, no clash"
   }
 

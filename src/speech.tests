@@ -27,5 +27,9 @@ test "the longest verdicts fit on a row of 80" {
   clash = Clash { place, detail: :thief, supposed: 1, replied: 2 }
   theory = Theory { source: place, event: Sketch { thief: 1, loot: 2, hour: 5 } }
   trial = Trial { theory, is_hearsay: each(false, true), versions: [] }
-  expect verdict(wall, trial, each(Finding.clash(clash), :all_fits, :no_clash(12))).size <= 80
+  expect verdict(
+    wall,
+    trial,
+    each(Finding.clash(clash), :all_fits, :already_accused, :no_clash(12)),
+  ).size <= 80
 }

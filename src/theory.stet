@@ -111,18 +111,20 @@ pub fn Trial.would_say(self, place: Place, detail: Detail) -> Rank? {
 // A reply that isn't what the theory has the mask say.
 pub data Clash { place: Place, detail: Detail, supposed: Rank, replied: Rank }
 
-pub type Finding = clash(Clash) | all_fits | no_clash(reached: Size)
+pub type Finding = clash(Clash) | all_fits | already_accused | no_clash(reached: Size)
 
 // Picks the clash that's fewest arrows from the source, then highest in the notebook, then
-// leftmost. `rows` has the masks in the notebook's order.
-pub fn Trial.finding(self, clues: [Clue], rows: [Place]) -> Finding {
+// leftmost. `wrong` has the player's wrong accusations, and `rows` the masks in the notebook's
+// order.
+pub fn Trial.finding(self, clues: [Clue], wrong: [Solution], rows: [Place]) -> Finding {
   clashes = clues.filter_map(clue => @clash_with(clue))
   if clashes.min_by(it => @priority(it, rows)) is some(first) { return :clash(first) }
   reached = @versions.count(version => version is not none)
-  is_complete = reached == @versions.size and @theory.event.whole() is not none
+  event = @theory.event.whole() else return :no_clash(reached)
 
   // Hearsay reaches every mask only along a wrong arrow, since nobody told the eyewitness.
-  if is_complete and not @is_hearsay { :all_fits } else { :no_clash(reached) }
+  if reached < @versions.size or @is_hearsay { return :no_clash(reached) }
+  if wrong.has(Solution { witness: @theory.source, event }) { :already_accused } else { :all_fits }
 }
 
 fn Trial.clash_with(self, clue: Clue) -> Clash? {

@@ -75,7 +75,7 @@ const true_arrows: List<Clue> = [
 const true_event = Sketch { thief: 2, loot: 4, hour: 2 }
 
 fn found(event: Sketch, clues: [Clue], rows: [Place] = [fox, king, owl, pig, cat, bat]) -> Finding {
-  from_fox(event, clues).finding(clues, rows)
+  from_fox(event, clues).finding(clues, [], rows)
 }
 
 test "it all fits only once every mask is reached and every detail is known" {
@@ -90,7 +90,7 @@ test "it all fits only once every mask is reached and every detail is known" {
 fn found_from(source: Place, clues: [Clue]) -> Finding {
   pencil = [fox, owl, cat].map(it => arrow(king, it)) + [king, pig, bat].map(it => arrow(cat, it))
   trial = follow(sample_wall(), clues, pencil, Theory { source, event: true_event })
-  trial.finding(clues, [fox, king, owl, pig, cat, bat])
+  trial.finding(clues, [], [fox, king, owl, pig, cat, bat])
 }
 
 test "it never all fits from a mask that isn't a suspect, or that a hint has cleared" {

@@ -125,7 +125,9 @@ fn legend() {
 fn verdict(app: App, trial: Trial) {
   wall = app.game.wall()
   clues = app.game.notebook
-  finding = trial.finding(clues, notebook_view.row_order(wall, clues))
+
+  // A theory is on show only while the case is open, so every accusation was wrong.
+  finding = trial.finding(clues, app.game.accusations, notebook_view.row_order(wall, clues))
   ui.label(speech.verdict(wall, trial, finding), style: supposed)
 }
 

@@ -412,6 +412,19 @@ test "a theory that would all fit says so if it's been accused, whether typed or
   }
 }
 
+test "a wrong accusation isn't held against another suspect's theory" {
+  var app = sample_app()
+  for line in ["f a", "k a", "o a", "p a", "c a", "b a", "k w", "o w", "p w"] {
+    enter(edit app, line)
+  }
+
+  for line in ["note cat pig", "note bat cat", "accuse bat child pearl noon"] {
+    enter(edit app, line)
+  }
+
+  expect verdict_on(play(edit app, "suppose fox child pearl noon")).ends_with(": it all fits")
+}
+
 test "a theory about a mask that isn't a suspect is free, and counts as work" {
   var app = App.new(:easy, 1)
   empty = screen_after("", app)
