@@ -1,13 +1,13 @@
 import ./case { Case }
 import ./deal { deal }
 import ./game { Award }
-import ./player { Move, asking_everything, enter, random_moves }
+import ./player { Move, asking_everything, enter, enter_all, random_moves }
 import ./story { Sketch }
-import ./samples { bat, cat, fox, king, sample_case, sample_wall }
+import ./samples { bat, cat, fox, king, sample_app, sample_questions, sample_wall }
 
 fn after(lines: [Str]) -> App {
-  var app = App { level: :easy, number: 1, game: Game.new(sample_case()) }
-  for line in lines { enter(edit app, line) }
+  var app = sample_app()
+  enter_all(edit app, lines)
   app
 }
 
@@ -43,18 +43,18 @@ test "accusations are answered" {
 }
 
 test "the player is told once that they've heard enough" {
-  app = after(["f a", "k a", "o a", "p a", "c a", "b a", "k w", "o w", "p w"])
+  app = after(sample_questions)
   expect app.dialogue.count(line => line.text.starts_with("You've heard enough")) == 1
 }
 
 test "a hint suggests a question, or inks in a suspect's teller" {
   expect last_said(["hint"]).starts_with("Try asking: Fox, ")
-  asked: List<Str> = ["f a", "k a", "o a", "p a", "c a", "b a", "k w", "o w", "p w"]
-  expect last_said(asked + ["hint"]) == `Bat didn't see it. It lets slip: "I had it from Cat."`
-  expect after(asked + ["hint"]).game.notebook
-    == after(asked).game.notebook + [Clue { place: bat, reply: :told_by(cat) }]
-  expect after(asked + ["hint"]).pencil.is_empty()
-  expect last_said(asked + ["hint", "hint", "hint"]).starts_with("That leaves Fox.")
+  expect last_said(sample_questions + ["hint"])
+    == `Bat didn't see it. It lets slip: "I had it from Cat."`
+  expect after(sample_questions + ["hint"]).game.notebook
+    == after(sample_questions).game.notebook + [Clue { place: bat, reply: :told_by(cat) }]
+  expect after(sample_questions + ["hint"]).pencil.is_empty()
+  expect last_said(sample_questions + ["hint", "hint", "hint"]).starts_with("That leaves Fox.")
   expect not after(["hin", "hi fox"]).game.has_had_hint
 }
 
@@ -108,9 +108,8 @@ test "a refused theory is told what an accusation would be, and leaves the last 
 }
 
 test "a theory stays when a hint clears its suspect, and that suspect can have another" {
-  asked: List<Str> = ["f a", "k a", "o a", "p a", "c a", "b a", "k w", "o w", "p w"]
-  expect theory_after(asked + ["sup bat", "hint"])?.source == bat
-  expect theory_after(asked + ["sup cat", "hint", "sup bat"])?.source == bat
+  expect theory_after(sample_questions + ["sup bat", "hint"])?.source == bat
+  expect theory_after(sample_questions + ["sup cat", "hint", "sup bat"])?.source == bat
 }
 
 test "a theory outlasts a wrong accusation, but not the case" {

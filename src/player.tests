@@ -132,3 +132,7 @@ pub fn enter(edit app: App, line: Str) {
   app.typed = line
   app.enter_line()
 }
+
+pub fn enter_all(edit app: App, lines: [Str]) {
+  for line in lines { enter(edit app, line) }
+}

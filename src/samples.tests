@@ -6,7 +6,9 @@
 //     Pig   exaggerates loot -> Cat?  reverses hour      ->  Bat?  reverses loot
 //
 // Fox saw a child take the pearl at noon. A question mark means a suspect.
+import ./app { App }
 import ./case { Case }
+import ./game { Game }
 import ./rumor { Account, Rumor, Solution }
 import ./story { Detail, Habit, Story }
 import ./wall { Face, Mask, Wall }
@@ -61,3 +63,13 @@ pub fn sample_rumor() -> Rumor {
 pub fn sample_case() -> Case {
   Case.if_fair(sample_wall(), sample_rumor()) else panic("the sample isn't fair")
 }
+
+// For a case that a test has made by hand. It has no level or number, so the title's are made up.
+pub fn app_with(case: Case) -> App { App { level: :easy, number: 1, game: Game.new(case) } }
+
+pub fn sample_app() -> App { app_with(sample_case()) }
+
+// These lines ask every question that the sample's masks will answer.
+pub const sample_questions: List<Str> = [
+  "f a", "k a", "o a", "p a", "c a", "b a", "k w", "o w", "p w",
+]

@@ -2,18 +2,13 @@ import random { Rng }
 import ./app { CaseNumber }
 import ./case { Case }
 import ./deal { deal }
-import ./game { Game }
 import ./model { supposing }
-import ./player { Move, asking_everything, enter, random_moves, with_gaps }
+import ./player { Move, asking_everything, enter, enter_all, random_moves, with_gaps }
 import ./reader { read_cells, read_notebook, read_pencil, read_rows, read_speeches, read_wall }
 import ./rumor { Clue, Solution, spread }
-import ./samples { cat, fox, king, sample_case, sample_wall }
+import ./samples { app_with, cat, fox, king, sample_app, sample_questions, sample_wall }
 import ./story { Detail, Sketch, Story }
 import ./wall { Place, Question, Topic, Wall }
-
-fn sample_app() -> App {
-  App { level: :easy, number: 1, game: Game.new(sample_case()) }
-}
 
 fn render(edit app: App, edit session: ui.Session) -> Text {
   session.render((edit provider) => with ui.View = edit provider { show(edit app) }).text()
@@ -124,7 +119,7 @@ test "two rumors look the same until a question tells them apart" {
     }
   }
 
-  other = App { ..sample_app(), game: Game.new(rival else panic("the loop found one")) }
+  other = app_with(rival else panic("the loop found one"))
   keys = "k w\rk t\rf w\ra b ch p no\ra f ch p no"
   expect screen_after(keys) == screen_after(keys, other)
   expect screen_after("k l\r") != screen_after("k l\r", other)
@@ -132,7 +127,7 @@ test "two rumors look the same until a question tells them apart" {
 
 test "the title says when the player has heard enough" {
   expect not screen_after("f a\r").contains("heard enough")
-  everything = "f a\rk a\ro a\rp a\rc a\rb a\rk w\ro w\rp w\r"
+  everything = sample_questions.join("\r") + "\r"
   expect screen_after(everything).lines()[0].contains("heard enough")
 }
 
@@ -414,14 +409,8 @@ test "a theory that would all fit says so if it's been accused, whether typed or
 
 test "a wrong accusation isn't held against another suspect's theory" {
   var app = sample_app()
-  for line in ["f a", "k a", "o a", "p a", "c a", "b a", "k w", "o w", "p w"] {
-    enter(edit app, line)
-  }
-
-  for line in ["note cat pig", "note bat cat", "accuse bat child pearl noon"] {
-    enter(edit app, line)
-  }
-
+  enter_all(edit app, sample_questions)
+  enter_all(edit app, ["note cat pig", "note bat cat", "accuse bat child pearl noon"])
   expect verdict_on(play(edit app, "suppose fox child pearl noon")).ends_with(": it all fits")
 }
 
@@ -970,10 +959,7 @@ fn tells_apart(case: Case, twin: Case, move: Move, tries_used: Size) -> Bool {
 type Sitting { app: App, session: ui.Session }
 
 fn Sitting.new(case: Case) -> Sitting {
-  Sitting {
-    app: App { level: :easy, number: 1, game: Game.new(case) },
-    session: ui.Session.new((80, 24)),
-  }
+  Sitting { app: app_with(case), session: ui.Session.new((80, 24)) }
 }
 
 fn Sitting.press(edit self, keys: Str) -> tui.Frame {
