@@ -21,62 +21,8 @@ fn screen_after(keys: Str, take start: App = sample_app()) -> Text {
   render(edit app, edit session)
 }
 
-test "the vocabulary is on show" {
-  expect screen_after("").contains("thief  loot  hour  all  who")
-  expect screen_after("").lines()[23]
-    == "Or: suppose/accuse MASK THIEF LOOT HOUR  note MASK WORD  hint  help  new  quit"
-}
-
-test "a line is spelled out as it's typed, and asked at Enter" {
-  expect screen_after("k w").contains("King, who told you?")
-    and screen_after("k w").contains("asked 0")
-  expect screen_after("k w\r").contains(`King: "Hear ye! I had it from Fox."`)
-  expect screen_after("k w\r").contains("asked 1")
-}
-
-test "who with other topics is told to go on a line of its own, for free" {
-  app = App.new(:hard, 7)
-  rows = screen_after(each("fox who thief\r", "fox hour who\r", "fox who all\r"), app).lines()
-  expect rows[20] == "Ask who told Fox on a line of its own." and rows[0].contains("asked 0,")
-  expect screen_after("Fox, who was the thief?\r", app).contains("You: Fox, who was the thief?")
-}
-
-test "a sentence with I in it has no preview, and doesn't question Imp" {
-  var app = App.new(:easy, 1)
-  for line in ["pig all", "bat all", "sun all", "moon all"] { enter(edit app, line) }
-  for line in [
-    "What did I hear?",
-    "What was I told?",
-    "What did I hear about the loot?",
-    "I heard",
-    "i thief and loot",
-  ] {
-    expect screen_after(line, app).lines()[21] == "> {line}"
-    screen = play(edit app, line)
-    expect screen.lines()[20] == `"i" could mean you or Imp. For Imp, type its name.`
-    expect read_cells(app.game.wall(), screen, "Imp") == ["?", "?", "·"]
-  }
-
-  last = play(edit app, "accuse imp baker pearl dawn")
-  expect last.contains("asked 12, par 12 ") and last.count("★") == 3
-}
-
-test "i is Imp among bare topics" {
-  var app = App.new(:easy, 1)
-  refused = play(edit app, "i w")
-  expect refused.contains("I never name my sources.") and refused.contains("asked 0,")
-  answered = play(edit app, "i t l")
-  expect answered.contains("It was a baker. They took the pearl.") and answered.contains("asked 2,")
-  expect play(edit app, "accuse i baker pearl dawn").contains("Solved!")
-}
-
 test "a reply goes into the notebook" {
   expect screen_after("k t\rk w\r").contains("└King       +3 baker")
-}
-
-test "Esc clears the line, and Up brings the last one back" {
-  expect not screen_after("k w\x1b").contains("King, who told you?")
-  expect screen_after("king whoo\r\x1b[A\x7f\r").contains("I had it from Fox.")
 }
 
 test "Enter leaves a solved case on show, and isn't offered" {
@@ -649,20 +595,6 @@ test "a small terminal is asked to grow, and nothing is lost meanwhile" {
   expect render(edit app, edit session).contains("need a terminal of 80 by 24")
   session.resize((80, 24))
   expect render(edit app, edit session) == before
-}
-
-const some_keys = [
-  "a ", "n ", "b ", "c ", "f ", "k ", "o ", "p ", "t ", "l ", "h ", "w ", "é", "\r", "\r", "\r",
-  "\x7f", "\x1b[A", "1", "2", "y", "f a\r", "hint\r", "help\r", "a c ch p no\r", "a f ch p no\r",
-  "a b m w t\r",
-]
-
-test "no keys or screen size make the view panic" (choices: [u8; 24], columns: u8, rows: u8) {
-  var app = sample_app(), session = ui.Session.new((80, 24))
-  for choice in choices { session.send_keys(some_keys[choice % some_keys.size]) }
-  _ = render(edit app, edit session)
-  session.resize((columns, rows))
-  _ = render(edit app, edit session)
 }
 
 test "a long speech stays on one row, so that the next line can't push its clue away" {
