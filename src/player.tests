@@ -1,6 +1,7 @@
 // A player whose moves are generated, for tests that play dealt cases.
 import random { Rng }
-import ./app { App }
+import ./app { App, CaseNumber }
+import ./deal { Level }
 import ./rumor { Solution }
 import ./story { Detail, Rank, Sketch, Story, story_count }
 import ./wall { Place, Topic, Wall }
@@ -135,4 +136,13 @@ pub fn enter(edit app: App, line: Str) {
 
 pub fn enter_all(edit app: App, lines: [Str]) {
   for line in lines { enter(edit app, line) }
+}
+
+// Returns the case after these lines, and then every available question.
+pub fn fully_asked(level: Level, number: CaseNumber, first: [Str] = []) -> App {
+  var app = App.new(level, number)
+  wall = copy app.game.wall()
+  enter_all(edit app, first)
+  for move in asking_everything(wall) { enter(edit app, move.line(wall)) }
+  app
 }

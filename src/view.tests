@@ -3,7 +3,7 @@ import ./app { CaseNumber }
 import ./case { Case }
 import ./deal { deal }
 import ./model { supposing }
-import ./player { Move, asking_everything, enter, enter_all, random_moves, with_gaps }
+import ./player { Move, asking_everything, enter, enter_all, fully_asked, random_moves, with_gaps }
 import ./reader { read_cells, read_notebook, read_pencil, read_rows, read_speeches, read_wall }
 import ./rumor { Clue, Solution, spread }
 import ./samples { app_with, cat, fox, king, sample_app, sample_questions, sample_wall }
@@ -84,92 +84,11 @@ test "a finished case shows its stars" {
     .contains("★ solved   ★ within par   ☆ first try")
 }
 
-// Returns the case after these lines, and then every available question.
-fn fully_asked(level: Level, number: CaseNumber, first: [Str] = []) -> App {
-  var app = App.new(level, number)
-  wall = copy app.game.wall()
-  for line in first { enter(edit app, line) }
-  for move in asking_everything(wall) { enter(edit app, move.line(wall)) }
-  app
-}
-
-// The title, the wall and the notebook of an easy case.
-fn easy_board(screen: Str) -> Text { screen.lines()[..12].join("\n") }
-
-test "the teller that a hint lets slip is in ink, and isn't counted" {
-  app = fully_asked(:easy, 1)
-  screen = screen_after("hint\r", app)
-  rows = screen.lines()
-  expect screen.contains(`King didn't see it. It lets slip: "I had it from Imp."`)
-  expect rows[6].char_list()[19] == '↑' and rows[0].contains("asked 20,")
-  expect rows[2].contains("  Imp* ")
-    and rows[3].contains(" ├King* ")
-    and rows[4].contains(" │├Pig ")
-    and rows[5].contains(" │└Bat ")
-}
-
-test "no note changes what a hint let slip, and the suspect still won't say it" {
-  app = fully_asked(:easy, 1)
-  board = easy_board(screen_after("hint\r", app))
-  var keys = "hint\r"
-  for line in ["note king imp", "note king pig"] {
-    keys += "{line}\r"
-    screen = screen_after(keys, app)
-    expect screen.lines()[20] == "That's already written in ink." and easy_board(screen) == board
-  }
-
-  keys += "king who\r"
-  refused = screen_after(keys, app)
-  expect refused.lines()[20] == `King: "Hear ye! I never name my sources."`
-
-  // Moon has shut its mouth, and King has opened its own.
-  expect easy_board(refused) == board.replace("'-O-'", "'-.-'").replace("'~~=~~'", "'~~O~~'")
-  expect screen_after(keys + "accuse imp baker pearl dawn\r", app)
-    .contains("★ solved   ☆ within par   ☆ first try")
-}
-
-test "a hint hides the pencil mark on its question" {
-  expect screen_after("", fully_asked(:easy, 1, ["note king pig"])).contains("⇢")
-  screen = screen_after("hint\r", fully_asked(:easy, 1, ["note king pig"]))
-  expect easy_board(screen) == easy_board(screen_after("hint\r", fully_asked(:easy, 1)))
-  expect read_pencil(deal(:easy, 1).wall, screen).is_empty()
-}
-
-test "hints fill in every teller on the largest wall" {
-  app = fully_asked(:hard, 7)
-  case = deal(:hard, 7)
-  screen = screen_after("hint\r".repeat(4), app)
-  arrows = read_wall(case.wall, screen).keys().filter_map(clue => match clue.reply {
-    :told_by(teller) => some("{case.wall.name(teller)} to {case.wall.name(clue.place)}")
-    else => none
-  })
-
-  expect ["Echo to Pig", "Pig to Owl", "Bat to Moon", "King to Imp"].all(it => arrows.has(it))
-  tellers = List.filled_by(12, place => case.rumor.answer(Question { place, topic: :teller }))
-  expect read_notebook(case.wall, screen).filter(clue => clue.reply is not :heard(_, _))
-    == Set.of(tellers.filter(clue => clue.reply is not :saw_it))
-  expect screen_after("hint\r".repeat(5), app).contains("That leaves Echo.")
-}
-
 // Enters a line, and returns the screen after it.
 fn play(edit app: App, line: Str) -> Text {
   var session = ui.Session.new((80, 24))
   session.send_keys("{line}\r")
   render(edit app, edit session)
-}
-
-test "accusing a suspect that a hint has cleared is free, even on the last try" {
-  first = ["note king imp", "accuse king baker pearl noon", "accuse king giant crown night"]
-  var app = fully_asked(:easy, 1, first)
-  hinted = play(edit app, "hint")
-  expect hinted.contains("King didn't see it.") and hinted.lines()[0].ends_with("tries 1")
-  for line in ["accuse king mouse bead dawn", "accuse king baker pearl noon"] {
-    rows = play(edit app, line).lines()
-    expect rows[20] == "King heard it from Imp, so it didn't see it."
-    expect rows[0].ends_with("tries 1") and rows[21] == ">"
-  }
-
-  expect play(edit app, "accuse imp baker pearl dawn").contains("Solved!")
 }
 
 // The row under the board, which has the legend or a theory's verdict.
