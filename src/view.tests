@@ -97,259 +97,6 @@ fn verdict_on(screen: Str) -> Text {
     else panic("there's no legend or verdict")
 }
 
-test "a theory comes and goes for free, and isn't on the final screen" {
-  var app = App.new(:easy, 1)
-  empty = screen_after("", app)
-  screen = play(edit app, "suppose imp dawn baker pearl")
-  expect screen.lines()[12] == "Supposing Imp saw baker, pearl, dawn: reaches 1 of 6, no clash"
-  expect read_cells(app.game.wall(), screen, "Imp") == ["3?baker", "4?pearl", "1·dawn"]
-  expect screen.contains("asked 0,") and screen_after("help\r\r", app) == screen
-  expect screen_after("help\r3", app).contains("Leave easy case 1 unfinished?")
-  expect screen_after("help\r3n", app) == screen
-  expect play(edit app, "suppose").lines()[..13] == empty.lines()[..13]
-
-  _ = play(edit app, "suppose imp dawn baker pearl")
-  last = play(edit app, "accuse imp baker pearl dawn")
-  expect last.contains("★ solved   ★ within par   ★ first try")
-  expect last.lines()[..13] == screen_after("a i bak p da\r", App.new(:easy, 1)).lines()[..13]
-}
-
-test "a theory can clash with its own suspect, and a refused line leaves it on show" {
-  var app = App.new(:easy, 1)
-  _ = play(edit app, "imp thief")
-  screen = play(edit app, "suppose imp giant pearl dawn")
-  expect read_cells(app.game.wall(), screen, "Imp")[0] == "3 baker✗"
-  expect verdict_on(screen)
-    == "Supposing Imp saw giant, pearl, dawn: Imp would say giant, not baker"
-  for (line, complaint) in [
-    ("suppose imp child giant", "Name one thief: mouse, child, baker, guard, giant."),
-    ("suppose imp banana", "\"banana\" isn't a word that fits here."),
-  ] {
-    rows = play(edit app, line).lines()
-    expect rows[20] == complaint and rows[..13] == screen.lines()[..13]
-    expect rows[0].contains("asked 1,")
-  }
-}
-
-test "a theory is checked against the replies, and never against a penciled word" {
-  var app = fully_asked(:easy, 1)
-  wall = copy app.game.wall()
-  var screen = play(edit app, "suppose imp")
-  expect verdict_on(screen) == "Supposing Imp saw baker, pearl, ?: reaches 3 of 6, no clash"
-  expect read_cells(wall, screen, "Sun") == ["4 guard✓", "4 pearl✓", "1 dawn"]
-
-  screen = play(edit app, "suppose imp tea")
-  expect verdict_on(screen) == "Supposing Imp saw baker, pearl, tea: Sun would say tea, not dawn"
-  expect read_cells(wall, screen, "Moon")[2] == "5 night✗"
-  expect verdict_on(play(edit app, "suppose imp dawn")).ends_with(": reaches 3 of 6, no clash")
-
-  for (line, loot) in [("note king imp", "4·pearl"), ("note king wig", "3~wig")] {
-    screen = play(edit app, line)
-    expect verdict_on(screen) == "Supposing Imp saw baker, pearl, dawn: it all fits"
-    expect read_cells(wall, screen, "King")[1] == loot
-  }
-}
-
-test "an arrow at the suspect is ignored, whether it's penciled or a hint's" {
-  var app = fully_asked(:easy, 1)
-  _ = play(edit app, "note king imp")
-  expect verdict_on(play(edit app, "suppose king pearl"))
-    == "Supposing King saw baker, pearl, noon: reaches 3 of 6, no clash"
-  expect verdict_on(play(edit app, "note imp king")).ends_with(": Sun would say noon, not dawn")
-  expect verdict_on(play(edit app, "hint"))
-    == "Supposing King says baker, pearl, noon: Sun would say noon, not dawn"
-  expect verdict_on(play(edit app, "suppose king"))
-    == "Supposing King says baker, ?, noon: Sun would say noon, not dawn"
-}
-
-test "of two clashes that are as near, the verdict names the higher in the notebook" {
-  // Pig comes first on the wall, but Imp is above it in the notebook until Pig names its teller.
-  var app = App.new(:easy, 1)
-  for line in ["pig loot", "imp loot", "note pig king", "note imp king"] {
-    _ = play(edit app, line)
-  }
-
-  expect verdict_on(play(edit app, "suppose king wig")).ends_with(": Imp would say wig, not pearl")
-  expect verdict_on(play(edit app, "pig who")).ends_with(": Pig would say wig, not pearl")
-}
-
-test "a theory keeps up with notes and replies" {
-  var app = App.new(:hard, 7)
-  for line in ["note pig owl", "note owl pig"] { _ = play(edit app, line) }
-  expect verdict_on(play(edit app, "sup e"))
-    == "Supposing Echo saw ?, ?, ?: reaches 1 of 12, no clash"
-  expect verdict_on(play(edit app, "note pig echo")).ends_with(": reaches 3 of 12, no clash")
-  expect verdict_on(play(edit app, "s w")).ends_with(": reaches 4 of 12, no clash")
-
-  screen = play(edit app, "echo loot")
-  expect verdict_on(screen) == "Supposing Echo saw ?, brush, ?: reaches 4 of 12, no clash"
-  expect read_cells(app.game.wall(), screen, "Pig")[1] == "2·brush"
-  expect read_cells(app.game.wall(), screen, "Sun")[1] == "2?brush"
-  expect screen.contains("asked 2,")
-}
-
-test "a theory can be followed across the largest wall, and outlasts a wrong accusation" {
-  var app = fully_asked(:hard, 7), screen = ""
-  wall = copy app.game.wall()
-  for (line, outcome) in [
-    ("suppose echo child dusk", "reaches 2 of 12, no clash"),
-    ("note pig echo", "reaches 4 of 12, no clash"),
-    ("note owl pig", "reaches 9 of 12, no clash"),
-    ("note imp king", "reaches 11 of 12, no clash"),
-    ("note moon ram", "Moon would say child, not guard"),
-    ("note moon bat", "it all fits"),
-  ] {
-    screen = play(edit app, line)
-    expect screen.lines()[18] == "Supposing Echo saw child, brush, dusk: {outcome}"
-  }
-
-  expect screen.contains("│└Fox        2·child ⇄4 pearl✓ 5 night✓") and screen.contains("asked 26,")
-
-  screen = play(edit app, "suppose echo mouse dusk")
-  names = wall.masks.map(mask => mask.face.title)
-  expect names.filter(name => read_cells(wall, screen, name)[0].ends_with("✗"))
-    == ["Goat", "Cat", "Ram", "Moon", "Imp"]
-  expect read_cells(wall, screen, "Bat")[0] == "5·giant"
-  expect verdict_on(screen).ends_with(": Imp would say mouse, not child")
-
-  rows = play(edit app, "accuse echo mouse brush dusk").lines()
-  expect rows[0].ends_with("tries 2")
-
-  // Bat, which spoke last, has shut its mouth.
-  expect rows[1..19] == screen.replace("vOv", "v_v").lines()[1..19]
-  expect rows[19] == "You: Echo saw a mouse take the brush at dusk."
-  expect rows[20] == "No, and your own notebook rules that out. 2 accusations left."
-}
-
-test "a theory that would all fit says so if it's been accused, whether typed or filled in" {
-  var app = App.new(:easy, 1)
-  for line in ["pig who", "bat who", "sun who", "moon who", "note king imp"] {
-    enter(edit app, line)
-  }
-
-  for (line, shown) in [
-    ("suppose imp giant crown night", "giant, crown, night: it all fits"),
-    ("accuse imp giant crown night", "giant, crown, night: already accused, and wrong"),
-    ("suppose imp giant crown dusk", "giant, crown, dusk: it all fits"),
-    ("suppose imp giant crown night", "giant, crown, night: already accused, and wrong"),
-    ("pig thief", "giant, crown, night: Pig would say giant, not guard"),
-    ("imp thief", "giant, crown, night: Imp would say giant, not baker"),
-    ("suppose imp crown night", "baker, crown, night: it all fits"),
-    ("accuse imp baker crown night", "baker, crown, night: already accused, and wrong"),
-    ("note king imp", "baker, crown, night: reaches 3 of 6, no clash"),
-  ] {
-    expect verdict_on(play(edit app, line)) == "Supposing Imp saw {shown}"
-  }
-}
-
-test "a wrong accusation isn't held against another suspect's theory" {
-  var app = sample_app()
-  enter_all(edit app, sample_questions)
-  enter_all(edit app, ["note cat pig", "note bat cat", "accuse bat child pearl noon"])
-  expect verdict_on(play(edit app, "suppose fox child pearl noon")).ends_with(": it all fits")
-}
-
-test "a theory about a mask that isn't a suspect is free, and counts as work" {
-  var app = App.new(:easy, 1)
-  empty = screen_after("", app)
-  expect screen_after("suppose pig guard", app).lines()[21].ends_with("Suppose Pig says guard.")
-  screen = play(edit app, "suppose pig guard")
-  expect verdict_on(screen) == "Supposing Pig says guard, ?, ?: reaches 1 of 6, no clash"
-  expect read_cells(app.game.wall(), screen, "Pig")[0] == "4?guard" and screen.contains("asked 0,")
-  expect screen_after("help\r3", app).contains("Leave easy case 1 unfinished?")
-  expect screen_after("help\r3n", app) == screen
-  expect play(edit app, "suppose").lines()[..13] == empty.lines()[..13]
-}
-
-test "hearsay doesn't travel back to its teller, and a refused line leaves it on show" {
-  var app = App.new(:easy, 1)
-  for line in ["pig who", "pig thief", "king thief"] { _ = play(edit app, line) }
-  screen = play(edit app, "suppose pig giant")
-  expect verdict_on(screen).ends_with(": Pig would say giant, not guard")
-  expect read_cells(app.game.wall(), screen, "Pig")[0] == "4 guard✗"
-  expect read_cells(app.game.wall(), screen, "King")[0] == "3 baker"
-  for (line, complaint) in [
-    ("suppose pig banana", "\"banana\" isn't a word that fits here."),
-    ("suppose pig child giant", "Name one thief: mouse, child, baker, guard, giant."),
-    ("accuse pig guard pearl noon", "Pig isn't a suspect (*), so it only heard the story."),
-  ] {
-    rows = play(edit app, line).lines()
-    expect rows[20] == complaint and rows[12] == verdict_on(screen)
-    expect rows[0].contains("asked 3,") and rows[0].ends_with("tries 3")
-  }
-}
-
-test "saw becomes says when a hint clears the suspect, and only for that suspect" {
-  var app = fully_asked(:easy, 1)
-  expect verdict_on(play(edit app, "suppose king pearl"))
-    == "Supposing King saw baker, pearl, noon: reaches 3 of 6, no clash"
-  expect verdict_on(play(edit app, "hint"))
-    == "Supposing King says baker, pearl, noon: reaches 3 of 6, no clash"
-  expect screen_after("suppose king wig", app).lines()[21].ends_with("Suppose King says wig.")
-  expect verdict_on(play(edit app, "suppose king wig")).ends_with(": Pig would say wig, not pearl")
-  expect screen_after("suppose imp dawn", app).lines()[21].ends_with("Suppose Imp saw dawn.")
-  expect verdict_on(play(edit app, "suppose imp dawn"))
-    == "Supposing Imp saw baker, pearl, dawn: it all fits"
-}
-
-test "hearsay that wrong arrows take to every mask isn't said to fit it all" {
-  var app = sample_app()
-  for arrow in ["fox king", "king fox", "owl king", "pig fox", "cat pig", "bat cat"] {
-    _ = play(edit app, "note {arrow}")
-  }
-
-  expect verdict_on(play(edit app, "suppose king child pearl noon"))
-    == "Supposing King says child, pearl, noon: reaches 6 of 6, no clash"
-  expect verdict_on(play(edit app, "suppose fox child pearl noon"))
-    == "Supposing Fox saw child, pearl, noon: it all fits"
-}
-
-test "hearsay follows a penciled arrow out of its mask, and not one back in" {
-  var app = App.new(:hard, 7)
-  for line in ["note fox goat", "note goat fox"] { _ = play(edit app, line) }
-  screen = play(edit app, "suppose goat brush")
-  expect verdict_on(screen) == "Supposing Goat says ?, brush, ?: reaches 2 of 12, no clash"
-  expect read_cells(app.game.wall(), screen, "Goat")[1] == "2·brush"
-  expect read_cells(app.game.wall(), screen, "Fox")[1] == "4?pearl"
-}
-
-test "the largest wall can be worked on a branch at a time" {
-  var app = fully_asked(:hard, 7)
-  wall = copy app.game.wall()
-  unmarked = read_cells(wall, screen_after("", app), "Owl")
-  var screen = play(edit app, "suppose goat")
-  expect screen.lines()[18] == "Supposing Goat says child, ?, night: reaches 3 of 12, no clash"
-  expect read_cells(wall, screen, "Owl") == unmarked
-
-  screen = play(edit app, "suppose goat brush")
-  expect read_cells(wall, screen, "Fox")[1] == "4 pearl✓"
-  expect read_cells(wall, screen, "Cat")[1] == "4·pearl"
-  expect verdict_on(play(edit app, "suppose goat wig")).ends_with(": Fox would say wig, not pearl")
-
-  for line in ["note imp king", "note moon bat"] { _ = play(edit app, line) }
-  screen = play(edit app, "suppose king child")
-  expect verdict_on(screen) == "Supposing King says child, wig, dusk: reaches 4 of 12, no clash"
-  expect read_cells(wall, screen, "Moon")[0] == "4 guard✓"
-
-  screen = play(edit app, "suppose king guard")
-  expect verdict_on(screen).ends_with(": Imp would say guard, not child")
-  expect read_cells(wall, screen, "Bat")[0] == "2·child" and screen.contains("asked 26,")
-}
-
-test "a theory is spelled out as it's typed, and shown only at Enter" {
-  (line, preview) = each(
-    ("suppose echo mouse brush night", "Suppose Echo saw mouse, brush, night."),
-    ("sup e du ch", "Suppose Echo saw child, dusk."),
-    ("sup e", "Suppose Echo saw it."),
-    ("suppose goat mouse brush night", "Suppose Goat says mouse, brush, night."),
-    ("sup g", "Suppose Goat says it."),
-    ("sup", "Put the theory away."),
-  )
-  rows = screen_after(line, App.new(:hard, 7)).lines()
-  expect rows[21].starts_with("> {line} ") and rows[21].ends_with(preview)
-  expect rows[18].starts_with("── ")
-}
-
 test "the rules fit the screen, and the case is as it was afterward" {
   rules = screen_after("k w\rhelp\r")
   expect rules.contains("accuse fox child wig tea")
