@@ -1,6 +1,7 @@
 // A player whose moves are generated, for tests that play dealt cases.
 import random { Rng }
 import ./app { App, CaseNumber }
+import ./case { Case }
 import ./deal { Level }
 import ./rumor { Solution }
 import ./story { Detail, Rank, Sketch, Story, story_count }
@@ -81,6 +82,22 @@ pub fn with_gaps(event: Story, edit rng: Rng) -> Sketch {
     thief: if rng.below(3) == 0 { none } else { event.thief },
     loot: if rng.below(3) == 0 { none } else { event.loot },
     hour: if rng.below(3) == 0 { none } else { event.hour },
+  }
+}
+
+// Draws one detail afresh, and half of the time the eyewitness too.
+pub fn near_miss(case: Case, edit rng: Rng) -> Solution {
+  var guess = case.rumor.solution
+  match rng.below(3) {
+    0 => guess.event.thief = rng.below(5) + 1
+    1 => guess.event.loot = rng.below(5) + 1
+    else => guess.event.hour = rng.below(5) + 1
+  }
+
+  if rng.below(2) == 0 { return guess }
+  loop {
+    guess.witness = rng.below(case.wall.masks.size)
+    if case.wall.masks[guess.witness].is_suspect { return guess }
   }
 }
 
