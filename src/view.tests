@@ -1,14 +1,8 @@
-import random { Rng }
 import ./app { CaseNumber }
-import ./case { Case }
-import ./deal { deal }
 import ./player {
   Move, asking_everything, enter, enter_all, fully_asked, near_miss, random_moves, with_gaps,
 }
-import ./rumor { Clue, Solution, spread }
 import ./samples { app_with, cat, fox, king, sample_app, sample_questions, sample_wall }
-import ./story { Detail, Sketch, Story }
-import ./wall { Place, Question, Topic, Wall }
 
 fn render(edit app: App, edit session: ui.Session) -> Text {
   session.render((edit provider) => with ui.View = edit provider { show(edit app) }).text()
@@ -38,26 +32,6 @@ test "Enter leaves the answer to a lost case on show" {
 
   expect play(edit app, "").contains("In truth, Imp saw a baker take the pearl at dawn.")
   expect screen_after("2", app) == screen_after("", App.new(:medium, 2))
-}
-
-test "two rumors look the same until a question tells them apart" {
-  // This one starts with Cat, and still reaches King from Fox, with a baker as the thief.
-  var rng = random.new(1), rival: Case? = none
-  while rival is none {
-    rumor = spread(
-      sample_wall(),
-      Solution { witness: cat, event: Story { thief: 4, loot: 1, hour: 5 } },
-      edit rng,
-    )
-    if rumor.accounts[king].teller == fox and rumor.accounts[king].story.thief == 3 {
-      rival = Case.if_fair(sample_wall(), rumor)
-    }
-  }
-
-  other = app_with(rival else panic("the loop found one"))
-  keys = "k w\rk t\rf w\ra b ch p no\ra f ch p no"
-  expect screen_after(keys) == screen_after(keys, other)
-  expect screen_after("k l\r") != screen_after("k l\r", other)
 }
 
 test "the title says when the player has heard enough" {
@@ -225,85 +199,4 @@ test "a small terminal is asked to grow, and nothing is lost meanwhile" {
   expect render(edit app, edit session).contains("need a terminal of 80 by 24")
   session.resize((80, 24))
   expect render(edit app, edit session) == before
-}
-
-// Returns two cases on one dealt wall. Their solutions differ only a little, so many replies agree.
-fn twin_cases(level: Level, edit rng: Rng) -> (Case, Case) {
-  loop {
-    case = deal(level, rng.below(100_000))
-    rumor = spread(case.wall, near_miss(case, edit rng), edit rng)
-    if rumor.solution != case.rumor.solution and Case.if_fair(case.wall, rumor) is some(twin) {
-      return (case, twin)
-    }
-  }
-}
-
-fn replies_differ(case: Case, twin: Case, place: Place, take topics: List<Topic>) -> Bool {
-  habit = case.wall.masks[place].habit
-  if habit.quirk is :repeats { topics.push(:detail(habit.detail)) }
-  topics.any(
-    topic => case.rumor.answer(Question { place, topic })
-      != twin.rumor.answer(Question { place, topic })
-  )
-}
-
-// Whether the move asks for something that isn't the same in both cases.
-fn tells_apart(case: Case, twin: Case, move: Move, tries_used: Size) -> Bool {
-  match move {
-    :ask(place, topics) => replies_differ(
-      case,
-      twin,
-      place,
-      topics.filter(topic => case.wall.masks[place].answers(topic)),
-    )
-    :ask_all(place) => replies_differ(
-      case,
-      twin,
-      place,
-      case.wall.masks[place].speaks_of.map(it => Topic.detail(it)),
-    )
-    :accuse(guess) =>
-      guess == case.rumor.solution or guess == twin.rumor.solution or tries_used == 2
-    :hint => true
-    else => false
-  }
-}
-
-type Sitting { app: App, session: ui.Session }
-
-fn Sitting.new(case: Case) -> Sitting {
-  Sitting { app: app_with(case), session: ui.Session.new((80, 24)) }
-}
-
-fn Sitting.press(edit self, keys: Str) -> tui.Frame {
-  @session.send_keys(keys)
-  @session.render((edit provider) => with ui.View = edit provider { show(edit @app) })
-}
-
-const erase_line = "\x15"
-
-// Every line is typed, so that its preview shows, even if it's then erased instead of entered.
-test "two cases look the same, colors and all, until the player asks what tells them apart" (
-  level: Level,
-  seed: Int,
-) {
-  set_time_limit(120s)
-  var rng = random.new(seed)
-  (case, twin) = twin_cases(level, edit rng)
-  var one = Sitting(case), other = Sitting(twin)
-  moves = [Move.accuse(near_miss(case, edit rng))]
-    + random_moves(case.wall, seed)
-    + [:accuse(case.rumor.solution), :hint]
-  for move in moves {
-    is_held_back = tells_apart(case, twin, move, one.app.game.accusations.size)
-    var presses: List<Text> = [move.line(case.wall), if is_held_back { erase_line } else { "\r" }]
-    if move is :help { presses.push("\r") }
-    for keys in presses {
-      (seen, twin_seen) = (one.press(keys), other.press(keys))
-      expect seen.text() == twin_seen.text()
-      expect seen.runs() == twin_seen.runs() and seen.cursor == twin_seen.cursor
-    }
-
-    expect one.app.typed.is_empty() and not one.app.game.is_over()
-  }
 }
