@@ -74,5 +74,8 @@ pub fn Screen.last_said(self) -> Text { @rows()[prompt_row - 1] }
 // The line that's being typed, and its preview.
 pub fn Screen.prompt(self) -> Text { @rows()[prompt_row] }
 
+// It's at the far end of the prompt's row, after a gap.
+pub fn Screen.preview(self) -> Text { @prompt().split_text("  ").list().last()?.trim() else "" }
+
 // On every page, it says what can be typed or pressed.
 pub fn Screen.last_row(self) -> Text { @rows()[bottom_row] }

@@ -1,9 +1,38 @@
 // What a hint shows, and what it changes on the screen.
+import ./app { App }
 import ./deal { deal }
 import ./player { fully_asked }
 import ./reader { read_notebook, read_pencil, read_wall }
 import ./sitting { Sitting, screen_after }
 import ./wall { Question }
+
+test "a hint suggests the same question until it's asked" {
+  var sitting = Sitting(App.new(:easy, 1))
+  for _ in 0..2 {
+    expect sitting.play("hint").last_said() == "Try asking: Pig, who was the thief?"
+  }
+
+  _ = sitting.play("pig thief")
+  screen = sitting.play("hint")
+  expect screen.last_said() == "Try asking: Pig, what was taken?"
+  expect screen.title().contains("asked 1,")
+}
+
+test "hints clear the innocent suspects in the case's own order, then keep naming the eyewitness" {
+  var sitting = Sitting(fully_asked(:hard, 2))
+  expect sitting.press("").title().contains("asked 25,")
+  for (suspect, teller) in [("Echo", "Ram"), ("King", "Owl"), ("Ram", "Pig"), ("Pig", "Imp")] {
+    expect sitting.play("hint").last_said()
+      == "{suspect} didn't see it. It lets slip: \"I had it from {teller}.\""
+  }
+
+  for _ in 0..2 {
+    screen = sitting.play("hint")
+    expect screen.last_said()
+      == "That leaves Fox. Trace each detail back to it, undoing the habits."
+    expect screen.title().contains("asked 25,")
+  }
+}
 
 test "the teller that a hint lets slip is in ink, and isn't counted" {
   screen = screen_after("hint\r", fully_asked(:easy, 1))

@@ -18,6 +18,27 @@ test "a long speech stays on one row, so that the next line can't push its clue 
     .contains(`Owl: "The loot? I won't say. The hour? I won't say. It was a guard."`)
 }
 
+test "only a long speech drops its greeting and shortens its refusal" {
+  var sitting = Sitting(App.new(:easy, 1))
+  for (line, speech) in [
+    ("king t h l", `King: "It was a baker. It happened at noon. The loot? I won't say."`),
+    ("king loot thief", `King: "Hear ye! The loot? My lips are sealed. It was a baker."`),
+  ] {
+    screen = sitting.play(line)
+    expect screen.last_said() == speech and screen.title().contains("asked 2,")
+  }
+}
+
+test "a note is spelled out as it's typed, and answered at Enter" {
+  var sitting = Sitting(App.new(:easy, 1))
+  expect sitting.press("note pig guard").preview() == "Pencil in for Pig: It was a guard."
+  expect sitting.press("\r").last_said() == "Penciled in. Note it again to rub it out."
+  expect sitting.play("note pig the guard").last_said() == "Rubbed out."
+  expect screen_after("note pig king", sitting.app).preview()
+    == "Pencil in for Pig: I had it from King."
+  expect sitting.play("note pig pig").last_said() == "Pig doesn't hang beside Pig."
+}
+
 test "a pencil mark can be written, changed and rubbed out" {
   expect screen_after("note fox giant\r").contains("Fox*        ⇄5~giant")
   expect screen_after("note fox giant\rnote fox child\r").contains("Fox*        ⇄2~child")

@@ -59,6 +59,71 @@ test "i is Imp among bare topics" {
   expect sitting.play("accuse i baker pearl dawn").contains("Solved!")
 }
 
+test "a line that asks for everything, a hint, the rules or to quit has a preview" {
+  (line, preview) = each(
+    ("pig all", "Pig, tell me about the thief and loot and hour."),
+    ("hint", "Ask the mask maker for a hint. It costs a star."),
+    ("help", "See the rules, or choose a new case."),
+    ("new", "See the rules, or choose a new case."),
+    ("quit", "Leave the shop."),
+  )
+  expect screen_after(line, App.new(:easy, 1)).preview() == preview
+}
+
+test "new with a level has no preview, and is refused" {
+  var sitting = Sitting(App.new(:easy, 1))
+  expect sitting.press("new hard").prompt() == "> new hard"
+  expect sitting.press("\r").last_said() == `Type "new" by itself.`
+}
+
+test "a word is refused, for free, in a kind of line that doesn't take it" {
+  var sitting = Sitting(App.new(:easy, 1))
+  start = sitting.press("")
+  for (line, word) in [
+    ("pig tak", "tak"),
+    ("pig saw loot", "saw"),
+    ("pig teatime", "teatime"),
+    ("suppose says pig", "says"),
+    ("accuse imp baker pearl dawn what", "what"),
+  ] {
+    screen = sitting.play(line)
+    expect screen.last_said() == "\"{word}\" isn't a word that fits here."
+    expect screen.title() == start.title()
+  }
+
+  expect sitting.play("accuse the imp baker pearl dawn").last_said()
+    == "Name the eyewitness, then the thief, loot and hour."
+  answered = sitting.play("pig take")
+  expect answered.last_said() == `Pig: "Snort! They took the pearl."`
+  expect answered.title().contains("asked 1,")
+  expect sitting.play("accuse imp saw a baker steal the pearl at dawn").contains("Solved!")
+}
+
+test "a question that lacks a topic, or has two masks or more than who, is refused for free" {
+  (line, complaint) = each(
+    ("i", "Ask Imp what? Add thief, loot, hour, all or who."),
+    ("i who thief", "Ask who told Imp on a line of its own."),
+    ("i pig who", "Name one mask and a topic."),
+    ("pig told and take", "Ask who told Pig on a line of its own."),
+  )
+  screen = screen_after("{line}\r", App.new(:easy, 1))
+  expect screen.last_said() == complaint and screen.title().contains("asked 0,")
+}
+
+test "i isn't a word on a wall that has no Imp" {
+  expect screen_after(each("i w\r", "What did I hear?\r"), App.new(:easy, 2)).last_said()
+    == `"i" isn't a word that fits here.`
+}
+
+test "an accusation that's made again in other words uses no try" {
+  var sitting = Sitting(App.new(:easy, 1))
+  expect sitting.play("accuse king baker pearl noon").last_said()
+    == "No, that isn't how it was. 2 accusations left."
+  again = sitting.play("a k no p bak")
+  expect again.last_said() == "You've tried that one already."
+    and again.title().ends_with("tries 2")
+}
+
 const some_keys = [
   "a ", "n ", "b ", "c ", "f ", "k ", "o ", "p ", "t ", "l ", "h ", "w ", "é", "\r", "\r", "\r",
   "\x7f", "\x1b[A", "1", "2", "y", "f a\r", "hint\r", "help\r", "a c ch p no\r", "a f ch p no\r",
