@@ -3,6 +3,7 @@
 import ./rumor { Clue, Reply, Solution }
 import ./story { Detail, Rank, Sketch, Story }
 import ./theory { Theory }
+import ./vocabulary { Meaning, Word, words_for }
 import ./wall { Mask, Place, Topic, Wall }
 
 pub type Command =
@@ -29,16 +30,6 @@ table Verb | min_letters: Int {
   quit     | 4
 }
 
-type Meaning = mask(Place) | topic(Topic) | whole_story | value(Detail, Rank)
-
-data Word { text: Text, meaning: Meaning }
-
-// An accusation, a theory or a note skips these, as in "accuse fox thief child".
-const small_words = [
-  "a", "about", "an", "and", "ask", "at", "did", "happen", "hour", "it", "loot", "me", "saw",
-  "steal", "stolen", "take", "taken", "tell", "the", "thief", "time", "was", "when", "you",
-]
-
 // The ways to ask a question in a sentence, as `simplify` leaves them. Others are refused and not
 // guessed at, since a sentence can mention a detail that it doesn't ask about, and a wrong guess
 // would cost the player a question.
@@ -62,12 +53,6 @@ table sentence_meaning(sentence: Str) -> Meaning? {
   "when did thief take loot"                   => :topic(:detail(:hour))
   else                                         => none
 }
-
-// The words of those sentences that aren't topics. They can't be cut short.
-const sentence_words = [
-  "about", "and", "ask", "at", "did", "happen", "hear", "heard", "it", "me", "steal", "stolen",
-  "take", "taken", "tell", "the", "time", "told", "was", "what", "when", "you",
-]
 
 pub fn parse(wall: Wall, line: Str) -> Command {
   plain = line.lower_ascii().replace(",", " ").replace("?", " ").replace(".", " ").replace("!", " ")
@@ -93,17 +78,17 @@ fn alone(verb: Verb, rest: [Str], take command: Command) -> Command {
 }
 
 fn parse_question(wall: Wall, words: [Str]) -> Command {
-  vocabulary = mask_words(wall) + topic_words()
+  vocabulary = words_for(wall, :question)
   var places = List<Place>(), in_full = List<Text>()
   for word in words {
-    match look_up(word, vocabulary, sentence_words) {
-      some(:mask(place)) => {
+    match look_up(word, vocabulary).meaning {
+      :mask(place) => {
         places.push(place)
         in_full.push("MASK")
       }
-      some(:topic(:detail(detail))) => in_full.push(detail.name)
-      some(:topic(:teller)) => in_full.push("who")
-      some(:whole_story) => in_full.push("all")
+      :topic(:detail(detail)) => in_full.push(detail.name)
+      :topic(:teller) => in_full.push("who")
+      :whole_story => in_full.push("all")
       else => in_full.push(word)
     }
   }
@@ -195,7 +180,7 @@ fn listed_details(text: Str) -> List<Topic>? {
 
 fn parse_accusation(wall: Wall, words: [Str]) -> Command {
   (witness, rest) = leading_mask(wall, words, "Name the eyewitness, then the thief, loot and hour.")
-  values = look_up_all(rest, value_words())
+  values = meanings(rest, words_for(wall, :accusation))
   event = Story {
     thief: one_value(values, :thief),
     loot: one_value(values, :loot),
@@ -207,9 +192,7 @@ fn parse_accusation(wall: Wall, words: [Str]) -> Command {
 
 fn parse_theory(wall: Wall, words: [Str]) -> Command {
   (source, rest) = leading_mask(wall, words, "Name a mask, then any of the thief, loot and hour.")
-
-  // A preview such as "Suppose Pig says guard." can be typed as it reads.
-  values = look_up_all(rest.filter(word => word != "says"), value_words())
+  values = meanings(rest, words_for(wall, :theory))
   event = Sketch {
     thief: optional_value(values, :thief),
     loot: optional_value(values, :loot),
@@ -222,7 +205,7 @@ fn parse_theory(wall: Wall, words: [Str]) -> Command {
 fn parse_note(wall: Wall, words: [Str]) -> Command {
   usage = "Name a mask, then a word that you think it would say, or the mask that told it."
   (place, rest) = leading_mask(wall, words, usage)
-  reply: Reply = match look_up_all(rest, value_words() + mask_words(wall)) {
+  reply: Reply = match meanings(rest, words_for(wall, :note)) {
     [:value(detail, rank)] => :heard(detail, rank)
     [:mask(teller)] => :told_by(teller)
     else => fail Unclear { message: usage }
@@ -237,7 +220,7 @@ fn parse_note(wall: Wall, words: [Str]) -> Command {
 
 fn leading_mask(wall: Wall, words: [Str], if_missing: Str) -> (Place, [Str]) {
   first = words.first() else fail Unclear { message: if_missing }
-  some(:mask(place)) = look_up(first, mask_words(wall), small_words)
+  :mask(place) = look_up(first, words_for(wall, :subject)).meaning
     else fail Unclear { message: if_missing }
   (place, words[1..])
 }
@@ -260,45 +243,18 @@ fn optional_value(values: [Meaning], detail: Detail) -> Rank? {
   }
 }
 
-fn look_up_all(words: [Str], vocabulary: [Word]) -> List<Meaning> {
-  var meanings = List<Meaning>()
-  for word in words {
-    if look_up(word, vocabulary, small_words) is some(meaning) { meanings.push(meaning) }
-  }
-
-  meanings
+// Skips the small words.
+fn meanings(typed: [Str], vocabulary: [Word]) -> List<Meaning> {
+  typed.map(word => look_up(word, vocabulary).meaning).filter(meaning => meaning is not :small)
 }
 
-// Returns none for one of the other words.
-fn look_up(typed: Str, vocabulary: [Word], other_words: [Str]) -> Meaning? {
-  start = if typed == "teatime" { "tea" } else { typed }  // The masks say "at teatime".
-  matches = vocabulary.filter(word => word.text.starts_with(start))
+fn look_up(typed: Str, vocabulary: [Word]) -> Word {
+  matches = vocabulary.filter(word => word.is_typed_as(typed))
   match matches {
-    [only] => only.meaning
-    [] if other_words.has(typed) => none
+    [only] => only
     [] => fail Unclear { message: "\"{typed}\" isn't a word that fits here." }
     else => fail Unclear {
       message: "\"{typed}\" could be {matches.map(it => it.text).join(" or ")}.",
     }
   }
-}
-
-fn mask_words(wall: Wall) -> List<Word> {
-  List.filled_by(wall.masks.size, at => Word { text: wall.masks[at].face.name, meaning: :mask(at) })
-}
-
-fn topic_words() -> List<Word> {
-  Detail.all.map(detail => Word { text: detail.name, meaning: :topic(:detail(detail)) })
-    + [Word { text: "who", meaning: :topic(:teller) }, Word { text: "all", meaning: :whole_story }]
-}
-
-fn value_words() -> List<Word> {
-  var words = List<Word>()
-  for detail in Detail.all {
-    for rank in 1..=5 {
-      words.push(Word { text: detail.word(rank), meaning: :value(detail, rank) })
-    }
-  }
-
-  words
 }

@@ -1,5 +1,6 @@
 import ./deal { deal }
 import ./samples { cat, fox, king, sample_wall, truth }
+import ./vocabulary { Context }
 
 fn parsed(line: Str) -> Command { parse(sample_wall(), line) }
 
@@ -229,7 +230,8 @@ test "a sentence that has a pronoun and no name questions nobody, with every mas
 test "i is read as imp if every other word is a topic, and otherwise the question is refused" {
   wall = deal(:easy, 1).wall
   bare: List<Str> = ["thief", "t", "loot", "lo", "hour", "hou", "all", "al", "who", "w"]
-  others = bare + sentence_words[..] + ["i", "imp", "pig", "zebra"]
+  small = words_for(wall, :question).filter(word => word.meaning is :small).map(word => word.text)
+  others = bare + small + ["i", "imp", "pig", "zebra"]
   first = each(others)
   for words in [[first]] + others.map(second => List.filled(1, first) + [second]) {
     for at in 0..=words.size {
@@ -292,9 +294,9 @@ test "a complaint quotes the word as it was typed" {
 
 test "any word that a complaint quotes is in the line" {
   start = each("", "fox ", "accuse ", "accuse fox ", "sup ", "sup fox ", "note ", "note fox ")
-  known = (value_words() + topic_words() + mask_words(sample_wall())).map(word => word.text)
-  others = (sentence_words[..] + small_words[..]).map(word => "{word}")
-  for word in known + others + ["teatime", "zebra", "b"] {
+  wall = sample_wall()
+  known = Context.all.flat_map(context => words_for(wall, context)).map(word => word.text)
+  for word in known + ["zebra", "b"] {
     line = start + word
     if complaint(line).split('"').get(1) is some(quoted) { expect line.words().has(quoted) }
   }
