@@ -1,10 +1,11 @@
 // Reads the line that the player has typed. A word can be cut short, and some sentences are known,
 // so "f l" and "What did Fox hear about the loot?" are the same question.
 import ./rumor { Clue, Reply, Solution }
+import ./sentence
 import ./story { Detail, Rank, Sketch, Story }
 import ./theory { Theory }
 import ./vocabulary { Meaning, Word, words_for }
-import ./wall { Mask, Place, Topic, Wall }
+import ./wall { Place, Topic, Wall }
 
 pub type Command =
   | ask(Place, List<Topic>)
@@ -30,30 +31,6 @@ table Verb | min_letters: Int {
   quit     | 4
 }
 
-// The ways to ask a question in a sentence, as `simplify` leaves them. Others are refused and not
-// guessed at, since a sentence can mention a detail that it doesn't ask about, and a wrong guess
-// would cost the player a question.
-table sentence_meaning(sentence: Str) -> Meaning? {
-  "who" or "told" or "who told"                => :topic(:teller)
-  "who told you" or "who told it"              => :topic(:teller)
-  "all" or "hear" or "heard"                   => :whole_story
-  "what did you hear" or "what did it hear"    => :whole_story
-  "what was you told" or "what did happen"     => :whole_story
-  "who was thief"                              => :topic(:detail(:thief))
-  "what thief" or "what was thief"             => :topic(:detail(:thief))
-  "who was it" or "who did it"                 => :topic(:detail(:thief))
-  "take" or "taken"                            => :topic(:detail(:loot))
-  "what loot" or "what was loot"               => :topic(:detail(:loot))
-  "what was taken" or "what loot was taken"    => :topic(:detail(:loot))
-  "what did it take" or "what did thief take"  => :topic(:detail(:loot))
-  "when" or "what was hour"                    => :topic(:detail(:hour))
-  "when was it" or "when did it happen"        => :topic(:detail(:hour))
-  "when was it taken" or "when was loot taken" => :topic(:detail(:hour))
-  "when did thief take it"                     => :topic(:detail(:hour))
-  "when did thief take loot"                   => :topic(:detail(:hour))
-  else                                         => none
-}
-
 pub fn parse(wall: Wall, line: Str) -> Command {
   plain = line.lower_ascii().replace(",", " ").replace("?", " ").replace(".", " ").replace("!", " ")
   words = plain.words().list()
@@ -77,105 +54,47 @@ fn alone(verb: Verb, rest: [Str], take command: Command) -> Command {
   command
 }
 
-fn parse_question(wall: Wall, words: [Str]) -> Command {
+fn parse_question(wall: Wall, typed: [Str]) -> Command {
   vocabulary = words_for(wall, :question)
-  var places = List<Place>(), in_full = List<Text>()
-  for word in words {
-    match look_up(word, vocabulary).meaning {
-      :mask(place) => {
-        places.push(place)
-        in_full.push("MASK")
-      }
-      :topic(:detail(detail)) => in_full.push(detail.name)
-      :topic(:teller) => in_full.push("who")
-      :whole_story => in_full.push("all")
-      else => in_full.push(word)
-    }
-  }
+  words = typed.map(word => look_up(word, vocabulary))
+  (at, place) = only_mask(words) else fail Unclear { message: "Name one mask and a topic." }
+  (mask, name) = (wall.masks[place], wall.name(place))
+  is_bare_list = words.all(word => word.meaning is not :small)
 
-  [place] = places else fail Unclear { message: "Name one mask and a topic." }
-  name = wall.name(place)
-  if words.has("i") and not in_full.all(word => word == "MASK" or is_topic(word)) {
+  // "i" is short for Imp, but in a sentence like "What did I hear?" it's the player. A wrong guess
+  // would cost questions, so it's Imp only where nothing but topics goes with it.
+  if typed[at] == "i" and not is_bare_list {
     fail Unclear { message: "\"i\" could mean you or {name}. For {name}, type its name." }
   }
 
-  if lists_who_with_details(in_full) { fail who_goes_alone(name) }
-  question = simplify(in_full)
+  in_full = words.map(word => word.text)
+  (before, after) = (in_full[..at], in_full[at + 1..])
+  question = sentence.around_name(before, after)
   if question.is_empty() {
     fail Unclear { message: "Ask {name} what? Add thief, loot, hour, all or who." }
   }
 
-  var topics = List<Topic>()
-  for clause in question.split_text(" and ") {
-    asked = read_clause(wall.masks[place], clause)
-      else fail Unclear { message: "{name} doesn't follow. Ask for thief, loot, hour, all or who." }
-    for topic in asked { topics.push_unique(topic) }
+  // A bare list like "who thief" isn't understood, but its words still show what was wanted. So it
+  // gets the same advice as "who and thief", which is.
+  asked = sentence.read_question(mask, question)
+  wanted = asked else if is_bare_list { sentence.read_clauses(mask, before + after) } else { none }
+  if wanted is some(topics) and topics.has(:teller) and topics.size > 1 {
+    fail Unclear { message: "Ask who told {name} on a line of its own." }
   }
 
-  if topics.has(:teller) and topics.size > 1 { fail who_goes_alone(name) }
+  topics = asked
+    else fail Unclear { message: "{name} doesn't follow. Ask for thief, loot, hour, all or who." }
   :ask(place, topics)
 }
 
-fn is_topic(word: Str) -> Bool { word is "who" | "all" or Detail.from_name(word) is not none }
-
-// Whether the line is just the mask, "who" and other topics, in any order.
-fn lists_who_with_details(words: [Text]) -> Bool {
-  others = words.filter(word => word != "MASK" and word != "who")
-  words.has("who") and not others.is_empty() and others.all(word => is_topic(word))
-}
-
-fn who_goes_alone(name: Str) -> Unclear {
-  Unclear { message: "Ask who told {name} on a line of its own." }
-}
-
-// Some words never change a question, and some are synonyms. These apply in order.
-const simpler_phrases = [
-  ("ask", ""),
-  ("tell me", ""),
-  ("the", ""),
-  ("about it", ""),
-  ("steal", "take"),
-  ("stolen", "taken"),
-  ("time", "hour"),
-  ("at what hour", "when"),
-  ("what hour", "when"),
-]
-
-// The mask's name is left out at either end, and is "you" anywhere else.
-fn simplify(words: [Text]) -> Text {
-  var text = " {words.join(" ")} "
-  for (phrase, simpler) in simpler_phrases {
-    text = text.replace(" {phrase} ", " {simpler} ").replace("  ", " ")
+// Returns which word names a mask, and that mask, unless there's none or more than one.
+fn only_mask(words: [Word]) -> (Size, Place)? {
+  var found = List<(Size, Place)>()
+  for at, word in words {
+    if word.meaning is :mask(place) { found.push((at, place)) }
   }
 
-  text.trim().trim_prefix("MASK").trim_suffix("MASK").replace("MASK", "you").trim()
-}
-
-// Reads a sentence, a list of details, or a sentence "about" such a list.
-fn read_clause(mask: Mask, clause: Str) -> List<Topic>? {
-  (sentence, about) = clause.cut_text("about ")
-  if about is some(details) {
-    topics = try listed_details(details)
-    if sentence.trim() is "" | "what" { return topics }
-    return match sentence_meaning(sentence.trim()) {
-      some(:whole_story) => topics
-      some(:topic(:teller)) => [:teller]
-      else => none
-    }
-  }
-
-  match sentence_meaning(clause) {
-    some(:topic(topic)) => [topic]
-    some(:whole_story) =>
-      Detail.all.filter(detail => mask.speaks_of.has(detail)).map(detail => Topic.detail(detail))
-    else => listed_details(clause)
-  }
-}
-
-fn listed_details(text: Str) -> List<Topic>? {
-  var topics = List<Topic>()
-  for word in text.words() { topics.push(:detail(try Detail.from_name(word))) }
-  topics
+  if found is [only] { only } else { none }
 }
 
 fn parse_accusation(wall: Wall, words: [Str]) -> Command {

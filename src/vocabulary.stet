@@ -1,9 +1,9 @@
 // Which words each kind of line takes, after its verb.
 import ./story { Detail, Rank }
-import ./wall { Place, Topic, Wall }
+import ./wall { Place, Wall }
 
 // A small word only matters as part of a question's sentence. Any other line skips it.
-pub type Meaning = mask(Place) | topic(Topic) | whole_story | value(Detail, Rank) | small
+pub type Meaning = mask(Place) | topic | value(Detail, Rank) | small
 
 pub data Word { text: Str, meaning: Meaning, can_be_cut: Bool = true }
 
@@ -54,8 +54,10 @@ fn masks(wall: Wall) -> List<Word> {
 }
 
 fn topics() -> List<Word> {
-  Detail.all.map(detail => Word { text: detail.name, meaning: :topic(:detail(detail)) })
-    + [Word { text: "who", meaning: :topic(:teller) }, Word { text: "all", meaning: :whole_story }]
+  (Detail.all.map(detail => detail.name) + ["who", "all"]).map(text => Word {
+    text,
+    meaning: :topic,
+  })
 }
 
 fn values() -> List<Word> {
