@@ -1,4 +1,6 @@
 // The state of the interface, and what each typed line does to it. It knows nothing of the screen.
+part line_rules
+
 import ./command { Command }
 import ./deal { Level }
 import ./game { Game, look_alike, max_accusations }
@@ -93,83 +95,21 @@ pub fn App.preview(self) -> Text {
   speech.spelled_out(@game.wall(), @game.notebook, typed)
 }
 
-// Returns none for a line that isn't understood.
-fn understood(wall: Wall, line: Str) -> Command? {
-  command.parse(wall, line) catch _ { none }
-}
-
-// Only a new question, a new accusation of a suspect that isn't cleared, or a hint can cost the
-// player anything.
-spec fn is_free(game: Game, typed: Command?) -> Bool {
-  match typed {
-    some(:ask(place, topics)) => every topic in topics {
-      not game.is_new(Question { place, topic })
-    }
-    some(:accuse(guess)) => not game.uses_a_try(guess)
-    some(:hint) => false
-    else => true
-  }
-}
-
-// Whether each question that the mask will answer is in the notebook, or the accusation was made.
-spec fn is_carried_out(before: Game, after: Game, typed: Command?) -> Bool {
-  match typed {
-    some(:ask(place, topics)) => every topic in topics {
-      not after.is_new(Question { place, topic })
-    }
-    some(:accuse(guess)) =>
-      not before.uses_a_try(guess) or after.accusations == before.accusations + [guess]
-    else => true
-  }
-}
-
 pub fn App.enter_line(edit self) {
-  spec before = old @game
+  spec before = old self
 
-  // A slip costs nothing. The game holds the count, the tries, the notebook and the stars.
-  claim if understood(before.wall(), old @typed) returns meant {
-    if is_free(before, meant) or before.is_over() { identical(@game, before) }
+  claim if understood(before.game.wall(), before.typed) returns meant {
+    a_slip_costs_nothing(before.game, @game, meant)
+      and costs_only_what_it_asks_for(before.game, @game, meant)
+      and only_a_note_changes_the_pencil(before, self, meant)
+      and only_suppose_changes_the_theory(before, self, meant)
+      and no_move_is_dropped(before, self, meant)
   }
 
-  // Any other line costs only what it asks for.
-  claim if understood(before.wall(), old @typed) returns meant {
-    (meant is some(:ask(_, _)) or @game.questions_asked == before.questions_asked)
-      and (meant is some(:ask(_, _) | :hint) or @game.notebook == before.notebook)
-      and (meant is not some(:hint) or @game.notebook.size <= before.notebook.size + 1)
-      and (meant is some(:accuse(_)) or @game.accusations == before.accusations)
-      and (meant is some(:hint) or @game.has_had_hint == before.has_had_hint)
-  }
-
-  // Supposing is free, as above, and leaves the pencil marks alone too. Nothing else changes the
-  // theory, and nor does a line that's refused.
-  claim if understood(before.wall(), old @typed) returns meant {
-    (meant is some(:note(_)) or @pencil == old @pencil)
-      and (@theory == old @theory or match meant {
-        some(:suppose(theory)) => @theory == theory
-        some(:put_theory_away) => @theory is none
-        else => false
-      })
-  }
-
-  // No theory is refused for its mask.
-  claim if understood(before.wall(), old @typed) returns meant {
-    if meant is some(:suppose(theory)) and not (old @typed).is_blank() and not before.is_over() {
-      @theory == theory
-    }
-  }
-
-  // No question or accusation is dropped.
-  claim if understood(before.wall(), old @typed) returns meant {
-    (old @typed).is_blank() or before.is_over() or is_carried_out(before, @game, meant)
-  }
-
-  // However a line is read, it loses no clue, takes one try at most, and is never charged a
-  // question without a new clue to show for it.
-  claim @game.has_same_case(before) and before.notebook.is_prefix_of(@game.notebook)
-  claim @game.accusations.size <= before.accusations.size + 1
-  claim 0
-    <= @game.questions_asked - before.questions_asked
-    <= @game.notebook.size - before.notebook.size
+  // These hold however the line is read.
+  claim loses_no_clue(before.game, @game)
+  claim takes_one_try_at_most(before.game, @game)
+  claim counts_only_new_clues(before.game, @game)
 
   line = replace(edit @typed, "")
   if line.is_blank() or @game.is_over() { return }
@@ -203,9 +143,7 @@ fn App.ask(edit self, place: Place, topics: [Topic]) {
 
   claim every topic in topics { not @game.is_new(Question { place, topic }) }
   claim if is_free(before, Command.ask(place, topics)) { identical(@game, before) }
-  claim 0
-    <= @game.questions_asked - before.questions_asked
-    <= @game.notebook.size - before.notebook.size
+  claim counts_only_new_clues(before, @game)
 
   wall = copy @game.wall()
   had_heard_enough = @game.has_heard_enough
