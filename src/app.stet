@@ -231,9 +231,9 @@ fn App.accuse(edit self, guess: Solution) {
   }
 
   wall = copy @game.wall()
-  verdict = @game.accuse(guess)
+  ruling = @game.accuse(guess)
   left = "{(max_accusations - @game.accusations.size).with_noun("accusation", "accusations")} left."
-  @narrate(match verdict {
+  @narrate(match ruling {
     :right => "Solved! {speech.account(wall, guess)}"
     _ if @game.solution_on_show() is some(truth) =>
       "The masks fall silent. In truth, {speech.account(wall, truth)}"

@@ -196,7 +196,8 @@ fn Game.blurted_after(self, question: Question) -> Clue? {
   @case.rumor.answer(favorite)
 }
 
-pub type Verdict =
+// The answer to an accusation.
+pub type Ruling =
   | right
   | contradicted  // It's wrong, and the notebook already showed that.
   | wrong
@@ -211,7 +212,7 @@ pub spec fn Game.uses_a_try(self, guess: Solution) -> Bool {
     and not @accusations.has(guess)
 }
 
-pub fn Game.accuse(edit self, guess: Solution) -> Verdict {
+pub fn Game.accuse(edit self, guess: Solution) -> Ruling {
   require guess.witness < @case.wall.masks.size
   proved require not @is_over()
 

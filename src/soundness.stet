@@ -23,7 +23,7 @@ pub fn it_all_fits_is_never_wrong(
   claim result
 
   trial = follow(wall, clues, pencil, supposed)
-  if trial.finding(clues, wrong, rows) is not :all_fits { return proof_only(true) }
+  if trial.verdict(clues, wrong, rows) is not :all_fits { return proof_only(true) }
   event = trial.theory.event.whole() else return proof_only(false)
   solution = Solution { witness: supposed.source, event }
   var accounts = List<Account>()
@@ -79,9 +79,9 @@ pub fn the_true_answer_never_clashes(
     is_true_version(wall, clues, pencil, trial, truth, place)
   }
 
-  finding = trial.finding(clues, wrong, rows)
+  verdict = trial.verdict(clues, wrong, rows)
   proof_only(
-    finding is not :clash(_) and (finding is not :already_accused or wrong.has(truth.solution))
+    verdict is not :clash(_) and (verdict is not :already_accused or wrong.has(truth.solution))
   )
 }
 

@@ -3,7 +3,7 @@ import ./command { Command }
 import ./game { Hint }
 import ./rumor { Clue, Reply, Solution }
 import ./story { Detail, Rank }
-import ./theory { Clash, Finding, Theory, Trial, is_hearsay }
+import ./theory { Clash, Theory, Trial, Verdict, is_hearsay }
 import ./wall { Face, Mask, Place, Topic, Wall }
 
 table greeting(face: Face) -> Str {
@@ -82,7 +82,7 @@ fn supposition(wall: Wall, clues: [Clue], theory: Theory) -> Text {
   "Suppose {wall.name(theory.source)} {verb} {story}."
 }
 
-pub fn verdict(wall: Wall, trial: Trial, finding: Finding) -> Text {
+pub fn verdict(wall: Wall, trial: Trial, given: Verdict) -> Text {
   verb = saw_or_says(trial.is_hearsay)
   words = Detail.all.map(detail => if trial.theory.event.rank(detail) is some(rank) {
     detail.word(rank)
@@ -90,7 +90,7 @@ pub fn verdict(wall: Wall, trial: Trial, finding: Finding) -> Text {
     "?"
   })
 
-  outcome = match finding {
+  outcome = match given {
     :clash(Clash { place, detail, supposed, replied }) =>
       "{wall.name(place)} would say {detail.word(supposed)}, not {detail.word(replied)}"
     :all_fits => "it all fits"

@@ -30,6 +30,6 @@ test "the longest verdicts fit on a row of 80" {
   expect verdict(
     wall,
     trial,
-    each(Finding.clash(clash), :all_fits, :already_accused, :no_clash(12)),
+    each(Verdict.clash(clash), :all_fits, :already_accused, :no_clash(12)),
   ).size <= 80
 }

@@ -111,12 +111,12 @@ pub fn Trial.would_say(self, place: Place, detail: Detail) -> Rank? {
 // A reply that isn't what the theory has the mask say.
 pub data Clash { place: Place, detail: Detail, supposed: Rank, replied: Rank }
 
-pub type Finding = clash(Clash) | all_fits | already_accused | no_clash(reached: Size)
+pub type Verdict = clash(Clash) | all_fits | already_accused | no_clash(reached: Size)
 
 // Picks the clash that's fewest arrows from the source, then highest in the notebook, then
 // leftmost. `wrong` has the player's wrong accusations, and `rows` the masks in the notebook's
 // order.
-pub fn Trial.finding(self, clues: [Clue], wrong: [Solution], rows: [Place]) -> Finding {
+pub fn Trial.verdict(self, clues: [Clue], wrong: [Solution], rows: [Place]) -> Verdict {
   clashes = clues.filter_map(clue => @clash_with(clue))
   if clashes.min_by(it => @priority(it, rows)) is some(first) { return :clash(first) }
   reached = @versions.count(version => version is not none)

@@ -74,8 +74,8 @@ const true_arrows: List<Clue> = [
 
 const true_event = Sketch { thief: 2, loot: 4, hour: 2 }
 
-fn found(event: Sketch, clues: [Clue], rows: [Place] = [fox, king, owl, pig, cat, bat]) -> Finding {
-  from_fox(event, clues).finding(clues, [], rows)
+fn found(event: Sketch, clues: [Clue], rows: [Place] = [fox, king, owl, pig, cat, bat]) -> Verdict {
+  from_fox(event, clues).verdict(clues, [], rows)
 }
 
 test "it all fits only once every mask is reached and every detail is known" {
@@ -87,10 +87,10 @@ test "it all fits only once every mask is reached and every detail is known" {
 }
 
 // The penciled arrows lead to every mask, from either King or Cat.
-fn found_from(source: Place, clues: [Clue]) -> Finding {
+fn found_from(source: Place, clues: [Clue]) -> Verdict {
   pencil = [fox, owl, cat].map(it => arrow(king, it)) + [king, pig, bat].map(it => arrow(cat, it))
   trial = follow(sample_wall(), clues, pencil, Theory { source, event: true_event })
-  trial.finding(clues, [], [fox, king, owl, pig, cat, bat])
+  trial.verdict(clues, [], [fox, king, owl, pig, cat, bat])
 }
 
 test "it never all fits from a mask that isn't a suspect, or that a hint has cleared" {

@@ -71,7 +71,7 @@ fn between_cases(edit app: App) {
 fn case_page(edit app: App) {
   title_bar(app)
   board(app)
-  if app.trial_on_show() is some(trial) { verdict(app, trial) } else { legend() }
+  if app.trial_on_show() is some(trial) { verdict_row(app, trial) } else { legend() }
   dialogue(app)
   if app.game.is_over() { what_next(edit app) } else { prompt(edit app) }
 }
@@ -122,13 +122,13 @@ fn legend() {
   ui.styled_text(runs, wraps: false)
 }
 
-fn verdict(app: App, trial: Trial) {
+fn verdict_row(app: App, trial: Trial) {
   wall = app.game.wall()
   clues = app.game.notebook
 
   // A theory is on show only while the case is open, so every accusation was wrong.
-  finding = trial.finding(clues, app.game.accusations, notebook_view.row_order(wall, clues))
-  ui.label(speech.verdict(wall, trial, finding), style: supposed)
+  verdict = trial.verdict(clues, app.game.accusations, notebook_view.row_order(wall, clues))
+  ui.label(speech.verdict(wall, trial, verdict), style: supposed)
 }
 
 // Shows as many of the latest lines as fit, just above the prompt.
