@@ -5,7 +5,7 @@ import ./command { Command }
 import ./deal { Level }
 import ./game { Game, look_alike, max_accusations }
 import ./rumor { Clue, Solution }
-import ./speech
+import ./speech { Notice, Remark }
 import ./theory { Theory, Trial, follow }
 import ./wall { Place, Question, Topic, Wall }
 
@@ -41,7 +41,7 @@ pub data App {
 
 pub fn App.new(level: Level, number: CaseNumber) -> App {
   var app = App { level, number, game: Game.dealt(level, number) }
-  app.narrate("The shop has been robbed. One of the suspects (*) saw it, and started the tale.")
+  app.announce(:robbed)
   app
 }
 
@@ -82,6 +82,8 @@ pub fn App.return_to_case(edit self) {
 }
 
 fn App.narrate(edit self, text: Str) { @dialogue.push(Line { speaker: :narrator, text }) }
+
+fn App.announce(edit self, notice: Notice) { @narrate(speech.announcement(notice)) }
 
 // The mask that answered the latest question, if nothing else has been typed since.
 pub fn App.speaking(self) -> Place? {
@@ -145,12 +147,11 @@ fn App.ask(edit self, place: Place, topics: [Topic]) {
   claim if is_free(before, Command.ask(place, topics)) { identical(@game, before) }
   claim counts_only_new_clues(before, @game)
 
-  wall = copy @game.wall()
   had_heard_enough = @game.has_heard_enough
-  var sentences = List<Text>()
+  var remarks = List<Remark>()
 
   // A detail that would be blurted out goes last, so that it isn't paid for.
-  habit = wall.masks[place].habit
+  habit = @game.wall().masks[place].habit
   in_order = topics.sorted_by(it => habit.quirk is :repeats and it == :detail(habit.detail))
   for at, topic in in_order {
     invariant every earlier in in_order[..at] {
@@ -158,39 +159,37 @@ fn App.ask(edit self, place: Place, topics: [Topic]) {
     }
 
     match @game.ask(Question { place, topic }) {
-      :refused => sentences.push(speech.refusal(topic))
-      :again(clue) => sentences.push_unique(speech.reply(wall, clue.reply))
+      :refused => remarks.push(:refusal(topic))
+      :again(clue) => remarks.push_unique(:reply(clue.reply))
       :fresh(clue, blurted) => {
-        sentences.push(speech.reply(wall, clue.reply))
-        if blurted is some(extra) { sentences.push(speech.reply(wall, extra.reply)) }
+        remarks.push(:reply(clue.reply))
+        if blurted is some(extra) { remarks.push(:reply(extra.reply)) }
       }
     }
   }
 
-  @dialogue.push(Line { speaker: :mask(place), text: speech.quote(wall.masks[place], sentences) })
-  if @game.has_heard_enough and not had_heard_enough {
-    @narrate("You've heard enough. Only one eyewitness and one story fit your notebook.")
-  }
+  @dialogue.push(Line { speaker: :mask(place), text: speech.quote(@game.wall(), place, remarks) })
+  if @game.has_heard_enough and not had_heard_enough { @announce(:heard_enough) }
 }
 
 // Writing the same note again rubs it out.
 fn App.note(edit self, clue: Clue) {
-  if @game.noted(clue.question()) is not none { return @narrate("That's already written in ink.") }
+  if @game.noted(clue.question()) is not none { return @announce(:already_in_ink) }
   was_there = @pencil.has(clue)
   @pencil.retain(mark => mark.question() != clue.question())
   if not was_there { @pencil.push(clue) }
-  @narrate(if was_there { "Rubbed out." } else { "Penciled in. Note it again to rub it out." })
+  @announce(if was_there { :rubbed_out } else { :penciled_in })
 }
 
 fn App.suppose(edit self, theory: Theory) {
   @theory = theory
-  @narrate("The notebook follows your theory. Type \"suppose\" alone to put it away.")
+  @announce(:theory_on_show)
 }
 
 fn App.put_theory_away(edit self) {
   was_on_show = @trial_on_show() is not none
   @theory = none
-  @narrate(if was_on_show { "Put away." } else { "No theory is on show. Name a mask to try one." })
+  @announce(if was_on_show { :theory_put_away } else { :no_theory })
 }
 
 // The theory as the notebook and the arrows now stand. It goes when the case ends.
@@ -230,17 +229,7 @@ fn App.accuse(edit self, guess: Solution) {
     identical(@game, old @game)
   }
 
-  wall = copy @game.wall()
   ruling = @game.accuse(guess)
-  left = "{(max_accusations - @game.accusations.size).with_noun("accusation", "accusations")} left."
-  @narrate(match ruling {
-    :right => "Solved! {speech.account(wall, guess)}"
-    _ if @game.solution_on_show() is some(truth) =>
-      "The masks fall silent. In truth, {speech.account(wall, truth)}"
-    :contradicted => "No, and your own notebook rules that out. {left}"
-    :wrong => "No, that isn't how it was. {left}"
-    :not_a_suspect => speech.not_a_suspect(wall, guess.witness)
-    :cleared(teller) => speech.cleared(wall, guess.witness, teller)
-    :tried_before => "You've tried that one already."
-  })
+  tries_left = max_accusations - @game.accusations.size
+  @narrate(speech.judgment(@game.wall(), guess, ruling, tries_left, @game.solution_on_show()))
 }

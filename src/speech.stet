@@ -1,10 +1,10 @@
 // Puts questions and replies into words. None of it depends on who the eyewitness is.
 import ./command { Command }
-import ./game { Hint }
+import ./game { Hint, Ruling }
 import ./rumor { Clue, Reply, Solution }
 import ./story { Detail, Rank }
 import ./theory { Clash, Theory, Trial, Verdict, is_hearsay }
-import ./wall { Face, Mask, Place, Topic, Wall }
+import ./wall { Face, Place, Topic, Wall }
 
 table greeting(face: Face) -> Str {
   :bat  => "Eek!"
@@ -30,7 +30,7 @@ fn phrase(detail: Detail, rank: Rank) -> Text {
   }
 }
 
-pub fn reply(wall: Wall, given: Reply) -> Text {
+fn reply(wall: Wall, given: Reply) -> Text {
   match given {
     :heard(:thief, rank) => "It was {phrase(:thief, rank)}."
     :heard(:loot, rank) => "They took {phrase(:loot, rank)}."
@@ -40,35 +40,76 @@ pub fn reply(wall: Wall, given: Reply) -> Text {
   }
 }
 
-const long_refusal = "My lips are sealed."
-
-pub fn refusal(topic: Topic) -> Text {
+fn refusal(topic: Topic, is_brief: Bool) -> Text {
   match topic {
-    :detail(detail) => "The {detail.name}? {long_refusal}"
+    :detail(detail) if is_brief => "The {detail.name}? I won't say."
+    :detail(detail) => "The {detail.name}? My lips are sealed."
     :teller => "I never name my sources."
   }
 }
 
+pub type Remark = reply(Reply) | refusal(Topic)
+
 // A long speech has no greeting and shorter refusals, to keep it on one row. A large wall leaves
 // only two, and "You've heard enough" may need the other.
-pub fn quote(mask: Mask, sentences: [Text]) -> Text {
+pub fn quote(wall: Wall, speaker: Place, remarks: [Remark]) -> Text {
+  is_long = remarks.size > 2
+  sentences = remarks.map(remark => match remark {
+    :reply(given) => reply(wall, given)
+    :refusal(topic) => refusal(topic, is_brief: is_long)
+  })
+
   said = sentences.join(" ")
-  if sentences.size > 2 { return "\"{said.replace(long_refusal, "I won't say.")}\"" }
-  "\"{greeting(mask.face)} {said}\""
+  if is_long { "\"{said}\"" } else { "\"{greeting(wall.masks[speaker].face)} {said}\"" }
 }
 
-pub fn account(wall: Wall, solution: Solution) -> Text {
+// The narrator's lines that are always the same.
+pub type Notice =
+  | robbed
+  | heard_enough
+  | penciled_in
+  | rubbed_out
+  | already_in_ink
+  | theory_on_show
+  | theory_put_away
+  | no_theory
+
+pub table announcement(notice: Notice) -> Str {
+  :robbed          => "The shop has been robbed. One of the suspects (*) saw it, and started the tale."
+  :heard_enough    => "You've heard enough. Only one eyewitness and one story fit your notebook."
+  :penciled_in     => "Penciled in. Note it again to rub it out."
+  :rubbed_out      => "Rubbed out."
+  :already_in_ink  => "That's already written in ink."
+  :theory_on_show  => `The notebook follows your theory. Type "suppose" alone to put it away.`
+  :theory_put_away => "Put away."
+  :no_theory       => "No theory is on show. Name a mask to try one."
+}
+
+fn account(wall: Wall, solution: Solution) -> Text {
   thief = phrase(:thief, solution.event.thief)
   loot = phrase(:loot, solution.event.loot)
   "{wall.name(solution.witness)} saw {thief} take {loot} {phrase(:hour, solution.event.hour)}."
 }
 
-pub fn not_a_suspect(wall: Wall, place: Place) -> Text {
-  "{wall.name(place)} isn't a suspect (*), so it only heard the story."
-}
-
-pub fn cleared(wall: Wall, place: Place, teller: Place) -> Text {
-  "{wall.name(place)} heard it from {wall.name(teller)}, so it didn't see it."
+// Answers an accusation. `revealed` is the solution, if this one has ended the case.
+pub fn judgment(
+  wall: Wall,
+  guess: Solution,
+  ruling: Ruling,
+  tries_left: Int,
+  revealed: Solution?,
+) -> Text {
+  accused = wall.name(guess.witness)
+  left = "{tries_left.with_noun("accusation", "accusations")} left."
+  match ruling {
+    :right => "Solved! {account(wall, guess)}"
+    _ if revealed is some(truth) => "The masks fall silent. In truth, {account(wall, truth)}"
+    :contradicted => "No, and your own notebook rules that out. {left}"
+    :wrong => "No, that isn't how it was. {left}"
+    :not_a_suspect => "{accused} isn't a suspect (*), so it only heard the story."
+    :cleared(teller) => "{accused} heard it from {wall.name(teller)}, so it didn't see it."
+    :tried_before => "You've tried that one already."
+  }
 }
 
 fn saw_or_says(hearsay: Bool) -> Str {

@@ -3,22 +3,22 @@ import ./samples { fox, sample_wall }
 import ./story { Sketch }
 
 test "every speech that gives a detail fits on a row of 80, after the mask's name" {
-  wall = sample_wall()
-  mask = Mask { ..wall.masks[fox], face: each(Face.all) }
-  var sentences = List<Text>(), has_clue = false
+  var wall = sample_wall(), remarks = List<Remark>(), has_clue = false
+  wall.masks[fox].face = each(Face.all)
   for detail in Detail.all {
-    longest = List.filled_by(5, at => reply(wall, :heard(detail, at + 1))).max_by(it => it.size)
+    longest =
+      List.filled_by(5, at => Reply.heard(detail, at + 1)).max_by(it => reply(wall, it).size)
     match each("answered", "refused", "not asked") {
       "answered" => {
-        sentences.push(longest else "")
+        remarks.push(:reply(longest else panic("a scale has words")))
         has_clue = true
       }
-      "refused" => sentences.push(refusal(:detail(detail)))
+      "refused" => remarks.push(:refusal(:detail(detail)))
       else => {}
     }
   }
 
-  expect not has_clue or "{mask.face.title}: {quote(mask, sentences)}".size <= 80
+  expect not has_clue or "{wall.name(fox)}: {quote(wall, fox, remarks)}".size <= 80
 }
 
 test "the longest verdicts fit on a row of 80" {
