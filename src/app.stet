@@ -116,7 +116,10 @@ pub fn App.enter_line(edit self) {
   line = replace(edit @typed, "")
   if line.is_blank() or @game.is_over() { return }
   @history.push(line)
-  typed = command.parse(@game.wall(), line) catch unclear { return @narrate(unclear.message) }
+  typed = command.parse(@game.wall(), line) catch unclear {
+    return @narrate(speech.complaint(@game.wall(), unclear))
+  }
+
   match typed {
     :ask(place, topics) => {
       @echo(typed)

@@ -18,7 +18,21 @@ pub type Command =
   | quit
 
 // Why a line isn't a command, or isn't one yet.
-pub data Unclear { message: Text }
+pub type Unclear =
+  | no_words
+  | unknown_word(Text)
+  | ambiguous_word(typed: Text, matches: List<Text>)
+  | verb_not_alone(Text)
+  | not_one_mask
+  | mask_or_pronoun(Place)
+  | no_topic(Place)
+  | who_not_alone(Place)
+  | unknown_sentence(Place)
+  | no_eyewitness
+  | no_source
+  | not_one_value(Detail)
+  | incomplete_note
+  | not_beside(teller: Place, listener: Place)
 
 // A verb that the player might regret has to be typed in full. "s" and "su" are left for Sun.
 table Verb | min_letters: Int {
@@ -34,7 +48,7 @@ table Verb | min_letters: Int {
 pub fn parse(wall: Wall, line: Str) -> Command {
   plain = line.lower_ascii().replace(",", " ").replace("?", " ").replace(".", " ").replace("!", " ")
   words = plain.words().list()
-  first = words.first() else fail Unclear { message: "Name a mask and a topic." }
+  first = words.first() else fail Unclear.no_words
   verb = Verb.all.first_where(it => it.name.starts_with(first) and first.size >= it.min_letters)
     else return parse_question(wall, words)
 
@@ -50,41 +64,35 @@ pub fn parse(wall: Wall, line: Str) -> Command {
 }
 
 fn alone(verb: Verb, rest: [Str], take command: Command) -> Command {
-  if not rest.is_empty() { fail Unclear { message: "Type \"{verb.name}\" by itself." } }
+  if not rest.is_empty() { fail Unclear.verb_not_alone(verb.name) }
   command
 }
 
 fn parse_question(wall: Wall, typed: [Str]) -> Command {
   vocabulary = words_for(wall, :question)
   words = typed.map(word => look_up(word, vocabulary))
-  (at, place) = only_mask(words) else fail Unclear { message: "Name one mask and a topic." }
-  (mask, name) = (wall.masks[place], wall.name(place))
+  (at, place) = only_mask(words) else fail Unclear.not_one_mask
+  mask = wall.masks[place]
   is_bare_list = words.all(word => word.meaning is not :small)
 
   // "i" is short for Imp, but in a sentence like "What did I hear?" it's the player. A wrong guess
   // would cost questions, so it's Imp only where nothing but topics goes with it.
-  if typed[at] == "i" and not is_bare_list {
-    fail Unclear { message: "\"i\" could mean you or {name}. For {name}, type its name." }
-  }
+  if typed[at] == "i" and not is_bare_list { fail Unclear.mask_or_pronoun(place) }
 
   in_full = words.map(word => word.text)
   (before, after) = (in_full[..at], in_full[at + 1..])
   question = sentence.around_name(before, after)
-  if question.is_empty() {
-    fail Unclear { message: "Ask {name} what? Add thief, loot, hour, all or who." }
-  }
+  if question.is_empty() { fail Unclear.no_topic(place) }
 
-  // A bare list like "who thief" isn't understood, but its words still show what was wanted. So it
-  // gets the same advice as "who and thief", which is.
+  // A bare list like "who thief" isn't a known sentence. Its words still show what was wanted, so
+  // it gets the same advice as "who and thief".
   asked = sentence.read_question(mask, question)
   wanted = asked else if is_bare_list { sentence.read_clauses(mask, before + after) } else { none }
   if wanted is some(topics) and topics.has(:teller) and topics.size > 1 {
-    fail Unclear { message: "Ask who told {name} on a line of its own." }
+    fail Unclear.who_not_alone(place)
   }
 
-  topics = asked
-    else fail Unclear { message: "{name} doesn't follow. Ask for thief, loot, hour, all or who." }
-  :ask(place, topics)
+  :ask(place, asked else fail Unclear.unknown_sentence(place))
 }
 
 // Returns which word names a mask, and that mask, unless there's none or more than one.
@@ -98,7 +106,7 @@ fn only_mask(words: [Word]) -> (Size, Place)? {
 }
 
 fn parse_accusation(wall: Wall, words: [Str]) -> Command {
-  (witness, rest) = leading_mask(wall, words, "Name the eyewitness, then the thief, loot and hour.")
+  (witness, rest) = leading_mask(wall, words) else fail Unclear.no_eyewitness
   values = meanings(rest, words_for(wall, :accusation))
   event = Story {
     thief: one_value(values, :thief),
@@ -110,7 +118,7 @@ fn parse_accusation(wall: Wall, words: [Str]) -> Command {
 }
 
 fn parse_theory(wall: Wall, words: [Str]) -> Command {
-  (source, rest) = leading_mask(wall, words, "Name a mask, then any of the thief, loot and hour.")
+  (source, rest) = leading_mask(wall, words) else fail Unclear.no_source
   values = meanings(rest, words_for(wall, :theory))
   event = Sketch {
     thief: optional_value(values, :thief),
@@ -122,25 +130,22 @@ fn parse_theory(wall: Wall, words: [Str]) -> Command {
 }
 
 fn parse_note(wall: Wall, words: [Str]) -> Command {
-  usage = "Name a mask, then a word that you think it would say, or the mask that told it."
-  (place, rest) = leading_mask(wall, words, usage)
+  (place, rest) = leading_mask(wall, words) else fail Unclear.incomplete_note
   reply: Reply = match meanings(rest, words_for(wall, :note)) {
     [:value(detail, rank)] => :heard(detail, rank)
     [:mask(teller)] => :told_by(teller)
-    else => fail Unclear { message: usage }
+    else => fail Unclear.incomplete_note
   }
 
   if reply is :told_by(teller) and not wall.masks[teller].is_beside(wall.masks[place]) {
-    fail Unclear { message: "{wall.name(teller)} doesn't hang beside {wall.name(place)}." }
+    fail Unclear.not_beside(teller, place)
   }
 
   :note(Clue { place, reply })
 }
 
-fn leading_mask(wall: Wall, words: [Str], if_missing: Str) -> (Place, [Str]) {
-  first = words.first() else fail Unclear { message: if_missing }
-  :mask(place) = look_up(first, words_for(wall, :subject)).meaning
-    else fail Unclear { message: if_missing }
+fn leading_mask(wall: Wall, words: [Str]) -> (Place, [Str])? {
+  :mask(place) = look_up(try words.first(), words_for(wall, :subject)).meaning else return none
   (place, words[1..])
 }
 
@@ -149,7 +154,7 @@ fn one_value(values: [Meaning], detail: Detail) -> Rank {
     some(rank)
   } else {
     none
-  }) else fail Unclear { message: "Name one {detail.name}: {detail.words.join(", ")}." }
+  }) else fail Unclear.not_one_value(detail)
 
   rank
 }
@@ -171,9 +176,7 @@ fn look_up(typed: Str, vocabulary: [Word]) -> Word {
   matches = vocabulary.filter(word => word.is_typed_as(typed))
   match matches {
     [only] => only
-    [] => fail Unclear { message: "\"{typed}\" isn't a word that fits here." }
-    else => fail Unclear {
-      message: "\"{typed}\" could be {matches.map(it => it.text).join(" or ")}.",
-    }
+    [] => fail Unclear.unknown_word(typed)
+    else => fail Unclear.ambiguous_word(typed, matches.map(word => "{word.text}"))
   }
 }

@@ -1,11 +1,12 @@
 import ./deal { deal }
 import ./samples { cat, fox, king, sample_wall, truth }
+import ./speech
 import ./vocabulary { Context }
 
 fn parsed(line: Str) -> Command { parse(sample_wall(), line) }
 
 fn complaint(line: Str) -> Text {
-  _ = parsed(line) catch e { return e.message }
+  _ = parsed(line) catch e { return speech.complaint(sample_wall(), e) }
   "none"
 }
 

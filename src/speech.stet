@@ -1,5 +1,6 @@
-// Puts questions and replies into words. None of it depends on who the eyewitness is.
-import ./command { Command }
+// Puts all that the player, the masks and the narrator say into words. It's never given the rumor,
+// so it can't give anything away.
+import ./command { Command, Unclear }
 import ./game { Hint, Ruling }
 import ./rumor { Clue, Reply, Solution }
 import ./story { Detail, Rank }
@@ -168,6 +169,29 @@ pub fn spelled_out(wall: Wall, clues: [Clue], typed: Command) -> Text {
     :hint => "Ask the mask maker for a hint. It costs a star."
     :rules => "See the rules, or choose a new case."
     :quit => "Leave the shop."
+  }
+}
+
+pub fn complaint(wall: Wall, unclear: Unclear) -> Text {
+  match unclear {
+    :no_words => "Name a mask and a topic."
+    :unknown_word(typed) => "\"{typed}\" isn't a word that fits here."
+    :ambiguous_word(typed, matches) => "\"{typed}\" could be {matches.join(" or ")}."
+    :verb_not_alone(verb) => "Type \"{verb}\" by itself."
+    :not_one_mask => "Name one mask and a topic."
+    :mask_or_pronoun(place) =>
+      "\"i\" could mean you or {wall.name(place)}. For {wall.name(place)}, type its name."
+    :no_topic(place) => "Ask {wall.name(place)} what? Add thief, loot, hour, all or who."
+    :who_not_alone(place) => "Ask who told {wall.name(place)} on a line of its own."
+    :unknown_sentence(place) =>
+      "{wall.name(place)} doesn't follow. Ask for thief, loot, hour, all or who."
+    :no_eyewitness => "Name the eyewitness, then the thief, loot and hour."
+    :no_source => "Name a mask, then any of the thief, loot and hour."
+    :not_one_value(detail) => "Name one {detail.name}: {detail.words.join(", ")}."
+    :incomplete_note =>
+      "Name a mask, then a word that you think it would say, or the mask that told it."
+    :not_beside(teller, listener) =>
+      "{wall.name(teller)} doesn't hang beside {wall.name(listener)}."
   }
 }
 
