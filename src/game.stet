@@ -6,8 +6,9 @@ import random
 import ./case { Case }
 import ./deal { Level, deal }
 import ./deduce { fits, rules_out, settles }
-import ./rumor { Clue, Rumor, Solution, teller_of }
+import ./rumor { Clue, Rumor, Solution }
 import ./story { Habit }
+import ./suspicion { standing }
 import ./wall { Place, Question, Wall, topics }
 
 pub const max_accusations = 3
@@ -239,8 +240,12 @@ pub fn Game.accuse(edit self, guess: Solution) -> Ruling {
     identical(self, Game { ..old self, accusations: old @accusations + [guess] })
   }
 
-  if not @case.wall.masks[guess.witness].is_suspect { return :not_a_suspect }
-  if teller_of(@notebook, guess.witness) is some(teller) { return :cleared(teller) }
+  match standing(@case.wall, @notebook, guess.witness) {
+    :not_a_suspect => return :not_a_suspect
+    :cleared(teller) => return :cleared(teller)
+    :under_suspicion => {}
+  }
+
   if @accusations.has(guess) { return :tried_before }
   @accusations.push(guess)
   if guess == @case.rumor.solution { return :right }
@@ -293,9 +298,10 @@ pub fn Game.hint(edit self) -> Hint {
 
   witness = @case.rumor.solution.witness
   var left = List<Question>()
-  for place, mask in @case.wall.masks {
-    question = Question { place, topic: :teller }
-    if mask.is_suspect and place != witness and @noted(question) is none { left.push(question) }
+  for place in 0..@case.wall.masks.size {
+    if place != witness and standing(@case.wall, @notebook, place) is :under_suspicion {
+      left.push(Question { place, topic: :teller })
+    }
   }
 
   if left.is_empty() { return :work_back(witness) }

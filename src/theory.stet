@@ -5,15 +5,15 @@ part soundness
 import ./deduce { fits }
 import ./rumor { Account, Clue, Rumor, Solution, is_honest, rank_of, teller_of }
 import ./story { Detail, Rank, Sketch }
+import ./suspicion { standing }
 import ./wall { Place, Wall }
 
 // What the player supposes that one mask, the source, tells.
 pub data Theory { source: Place, event: Sketch }
 
-// Whether the player knows that this mask only heard the story: it isn't a suspect, or a hint has
-// let slip its teller.
+// Whether the player knows that this mask only heard the story.
 pub fn is_hearsay(wall: Wall, clues: [Clue], place: Place) -> Bool {
-  not wall.masks[place].is_suspect or teller_of(clues, place) is not none
+  standing(wall, clues, place) is not :under_suspicion
 }
 
 // What a mask would say under a theory, and how many arrows it is from the source.

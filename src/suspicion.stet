@@ -1,0 +1,13 @@
+// Which masks are still under suspicion. Accusations, hints and theories all go by this.
+import ./rumor { Clue, teller_of }
+import ./wall { Place, Wall }
+
+pub type Standing =
+  | under_suspicion
+  | not_a_suspect
+  | cleared(teller: Place)  // It's a suspect, and a hint has let slip who told it.
+
+pub fn standing(wall: Wall, clues: [Clue], place: Place) -> Standing {
+  if not wall.masks[place].is_suspect { return :not_a_suspect }
+  if teller_of(clues, place) is some(teller) { :cleared(teller) } else { :under_suspicion }
+}
