@@ -28,7 +28,7 @@ test "a wall is as its level says" (level: Level, number: Int) {
 
 test "a player who asks every mask about a detail hears it told wrong" (level: Level, number: Int) {
   case = deal(level, number)
-  var game = Game.new(case)
+  var game = Game.dealt(level, number)
   for detail in Detail.all {
     for place in 0..case.wall.masks.size {
       _ = game.ask(Question { place, topic: :detail(detail) })

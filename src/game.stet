@@ -44,7 +44,7 @@ pub type Game {
 // No case on this wall has a lower par.
 fn lowest_par(wall: Wall) -> Int { wall.available_questions().size / 2 }
 
-pub fn Game.new(take case: Case, hint_seed: u64 = 0) -> Game {
+pub fn Game.new(take case: Case, hint_seed: u64) -> Game {
   claim result.notebook.is_empty() and result.accusations.is_empty()
   claim result.questions_asked == 0 and not result.has_had_hint
 

@@ -1,10 +1,10 @@
 import ./model { fitting_solutions }
 import ./notebook_view { row_order }
-import ./samples { bat, cat, fox, king, owl, sample_case, truth }
+import ./samples { bat, cat, fox, king, owl, sample_case, sample_game, truth }
 import ./story { Story }
 
 test "a question is counted once, and a refusal never" {
-  var game = Game.new(sample_case())
+  var game = sample_game()
   clue = Clue { place: king, reply: :heard(:thief, 3) }
   expect game.ask(clue.question()) == :fresh(clue, none)
   expect game.ask(clue.question()) == :again(clue)
@@ -14,7 +14,7 @@ test "a question is counted once, and a refusal never" {
 }
 
 test "a mask that repeats a detail blurts it out for free, once" {
-  var game = Game.new(sample_case())
+  var game = sample_game()
   teller = Clue { place: owl, reply: :told_by(king) }
   hour = Clue { place: owl, reply: :heard(:hour, 2) }
   expect game.ask(teller.question()) == :fresh(teller, hour)
@@ -27,7 +27,7 @@ test "asking everything is enough, and by the model it's never said too soon" (
   level: Level,
   number: Int,
 ) {
-  var game = Game.new(deal(level, number))
+  var game = Game.dealt(level, number)
   wall = copy game.case.wall
   for question in wall.available_questions() {
     if not game.has_heard_enough { _ = game.ask(question) }
@@ -39,7 +39,7 @@ test "asking everything is enough, and by the model it's never said too soon" (
 }
 
 test "the third wrong accusation ends the case, and slips aren't counted" {
-  var game = Game.new(sample_case())
+  var game = sample_game()
   _ = game.ask(Question { place: fox, topic: :detail(:loot) })
   expect game.accuse(Solution { ..truth, witness: king }) is :not_a_suspect
   expect game.accuse(Solution { ..truth, witness: bat }) is :wrong
@@ -51,14 +51,14 @@ test "the third wrong accusation ends the case, and slips aren't counted" {
 }
 
 test "the last accusation can still win" {
-  var game = Game.new(sample_case())
+  var game = sample_game()
   for witness in [bat, cat] { _ = game.accuse(Solution { ..truth, witness }) }
   expect game.accuse(truth) is :right
   expect game.is_over() and game.is_solved()
 }
 
 test "par can be met" (level: Level, number: Int) {
-  var game = Game.new(deal(level, number))
+  var game = Game.dealt(level, number)
   for clue in game.case.missing_clues([]) { _ = game.ask(clue.question()) }
   expect game.has_heard_enough and game.par < game.case.wall.available_questions().size
   _ = game.accuse(game.case.rumor.solution)
@@ -66,7 +66,7 @@ test "par can be met" (level: Level, number: Int) {
 }
 
 test "par is the most questions that earn its award" {
-  var game = Game.new(sample_case())
+  var game = sample_game()
   extra = each(0, 1)
   for question in sample_case().wall.available_questions() {
     if game.questions_asked < game.par + extra { _ = game.ask(question) }
@@ -82,7 +82,7 @@ test "hints lead to enough clues within par, and then to the eyewitness" (
   number: Int,
 ) {
   set_time_limit(120s)  // Each hint solves the case afresh.
-  var game = Game.new(deal(level, number)), cleared = Set<Place>()
+  var game = Game.dealt(level, number), cleared = Set<Place>()
   loop {
     match game.hint() {
       :try_asking(question) =>

@@ -64,8 +64,13 @@ pub fn sample_case() -> Case {
   Case.if_fair(sample_wall(), sample_rumor()) else panic("the sample isn't fair")
 }
 
-// For a case that a test has made by hand. It has no level or number, so the title's are made up.
-pub fn app_with(case: Case) -> App { App { level: :easy, number: 1, game: Game.new(case) } }
+// A case that a test makes by hand has no level or number to seed its hints or go in the title, so
+// these make them up. For a dealt case, use `Game.dealt` or `App.new`.
+fn game_with(case: Case) -> Game { Game.new(case, hint_seed: 0) }
+
+pub fn app_with(case: Case) -> App { App { level: :easy, number: 1, game: game_with(case) } }
+
+pub fn sample_game() -> Game { game_with(sample_case()) }
 
 pub fn sample_app() -> App { app_with(sample_case()) }
 
