@@ -93,7 +93,7 @@ test "a theory takes the place of any other, and suppose alone puts it away" {
   expect last_said(["sup"]) == "No theory is on show. Name a mask to try one."
 }
 
-test "a theory takes in what its suspect says later" {
+test "a theory takes in what its mask says later" {
   expect theory_after(["sup fox tea", "fox all"])?.event == Sketch { loot: 4, hour: 3 }
 }
 
@@ -107,7 +107,7 @@ test "a refused theory is told what an accusation would be, and leaves the last 
     == Theory { source: cat, event: Sketch { loot: 3 } }
 }
 
-test "a theory stays when a hint clears its suspect, and that suspect can have another" {
+test "a theory stays when a hint clears its mask, and that mask can have another" {
   expect theory_after(sample_questions + ["sup bat", "hint"])?.source == bat
   expect theory_after(sample_questions + ["sup cat", "hint", "sup bat"])?.source == bat
 }
@@ -118,7 +118,7 @@ test "a theory outlasts a wrong accusation, but not the case" {
   expect theory_after(["sup fox", "a fox ch p no"]) is none
 }
 
-// What the player should have been charged, going by NOTES.md and none of the game's code.
+// What the player should have been charged, going by the rules and none of the game's code.
 data Bill {
   answered: Set<Question> = Set(),
   questions: Int = 0,

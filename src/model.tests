@@ -1,5 +1,6 @@
-// A slow, plain model of the spec, which calls none of the game's code. It tries every eyewitness,
-// every teller for each mask and every event.
+// Two slow, plain models, which call none of the game's code. `fitting_solutions` solves a case by
+// trying every eyewitness, every teller for each mask and every event. `supposing` works out the
+// cells and the verdict that a theory should show.
 import ./rumor { Clue, Solution }
 import ./story { Detail, Rank, Sketch, Story }
 import ./wall { Wall }
@@ -73,8 +74,7 @@ pub fn fitting_solutions(wall: Wall, clues: [Clue]) -> Set<Solution> {
   found
 }
 
-// What the ticket says that a theory shows: the cells that it marks, by mask and detail, and its
-// verdict.
+// What a theory should show: the cells that it marks, by mask and detail, and its verdict.
 pub data Shown { cells: Map<(Int, Detail), Text>, verdict: Text }
 
 // Counts the arrows back to the theory's mask. A mask that has no arrow pointing at it has a

@@ -17,7 +17,7 @@ fn Trial.column(self, detail: Detail) -> List<Int> {
   List.filled_by(@versions.size, place => Int(@would_say(place, detail) else 0))
 }
 
-test "the suspect tells the theory as it stands, and no arrow is guessed" {
+test "the source tells the theory as it stands, and no arrow is guessed" {
   expect from_fox(Sketch { thief: 2 }, []).column(:thief) == [2, 0, 0, 0, 0, 0]
 }
 
@@ -33,7 +33,7 @@ test "each mask along an inked or a penciled arrow applies its habit" {
   expect trial.versions.filter_map(it => it?.distance) == [0, 1, 2, 1, 2, 3]
 }
 
-test "a detail that's left out is what the suspect said in ink, or else isn't followed" {
+test "a detail that's left out is what the source said in ink, or else isn't followed" {
   clues = [said(fox, :loot, 4), said(king, :thief, 3), arrow(fox, king)]
   trial = from_fox(Sketch {}, clues, [said(fox, :hour, 1)])
   expect trial.theory.event == Sketch { loot: 4 }
@@ -50,7 +50,7 @@ test "a mask passes on what the theory gives it, whatever it said or has in penc
   expect trial.column(:thief) == [4, 5, 5, 0, 0, 0]
 }
 
-test "an arrow at the suspect, one that ink hides and a loop lead nowhere" {
+test "an arrow at the source, one that ink hides and a loop lead nowhere" {
   pencil = [arrow(king, fox), arrow(fox, pig), arrow(cat, bat), arrow(bat, cat)]
   trial = from_fox(Sketch { thief: 2 }, [arrow(fox, king), arrow(cat, pig)], pencil)
   expect trial.column(:thief) == [2, 3, 0, 0, 0, 0]

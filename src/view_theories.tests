@@ -21,7 +21,7 @@ test "a theory comes and goes for free, and isn't on the final screen" {
   expect last.above_dialogue() == screen_after("a i bak p da\r", App.new(:easy, 1)).above_dialogue()
 }
 
-test "a theory can clash with its own suspect, and a refused line leaves it on show" {
+test "a theory can clash with its own mask, and a refused line leaves it on show" {
   var sitting = Sitting(App.new(:easy, 1))
   _ = sitting.play("imp thief")
   screen = sitting.play("suppose imp giant pearl dawn")
@@ -55,7 +55,7 @@ test "a theory is checked against the replies, and never against a penciled word
   }
 }
 
-test "an arrow at the suspect is ignored, whether it's penciled or a hint's" {
+test "an arrow at a theory's mask is ignored, whether it's penciled or a hint's" {
   var sitting = Sitting(fully_asked(:easy, 1))
   _ = sitting.play("note king imp")
   expect sitting.play("suppose king pearl").verdict()
@@ -142,7 +142,7 @@ test "a theory that would all fit says so if it's been accused, whether typed or
   }
 }
 
-test "a wrong accusation isn't held against another suspect's theory" {
+test "a wrong accusation isn't held against a theory about another mask" {
   var sitting = Sitting(sample_app())
   enter_all(edit sitting.app, sample_questions)
   enter_all(edit sitting.app, ["note cat pig", "note bat cat", "accuse bat child pearl noon"])
@@ -181,7 +181,7 @@ test "hearsay doesn't travel back to its teller, and a refused line leaves it on
   }
 }
 
-test "saw becomes says when a hint clears the suspect, and only for that suspect" {
+test "saw becomes says when a hint clears a theory's mask, and only for that mask" {
   var sitting = Sitting(fully_asked(:easy, 1))
   expect sitting.play("suppose king pearl").verdict()
     == "Supposing King saw baker, pearl, noon: reaches 3 of 6, no clash"
