@@ -34,7 +34,10 @@ pub fn it_all_fits_is_never_wrong(
     accounts.push(Account { teller, story, turn: version.distance })
   }
 
-  proof_only(fits(wall, clues, Rumor { solution, accounts }) and not wrong.has(solution))
+  rumor = Rumor { solution, accounts }
+  prove rumor.follows_rules(wall)
+  prove every clue in clues { rumor.gives(clue) }
+  proof_only(fits(wall, clues, rumor) and not wrong.has(solution))
 }
 
 // A theory is never worded as hearsay if its mask could be the eyewitness.

@@ -8,6 +8,12 @@ pub type Standing =
   | cleared(teller: Place)  // It's a suspect, and a hint has let slip who told it.
 
 pub fn standing(wall: Wall, clues: [Clue], place: Place) -> Standing {
+  require place < wall.masks.size
+
+  claim (result is :under_suspicion)
+    == (wall.masks[place].is_suspect
+      and every clue in clues { clue.place != place or clue.reply is not :told_by(_) })
+
   if not wall.masks[place].is_suspect { return :not_a_suspect }
   if teller_of(clues, place) is some(teller) { :cleared(teller) } else { :under_suspicion }
 }
