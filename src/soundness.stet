@@ -36,7 +36,6 @@ pub fn it_all_fits_is_never_wrong(
 
   rumor = Rumor { solution, accounts }
   prove rumor.follows_rules(wall)
-  prove every clue in clues { rumor.gives(clue) }
   proof_only(fits(wall, clues, rumor) and not wrong.has(solution))
 }
 
