@@ -4,7 +4,7 @@ import ./rumor { Clue, Reply, Solution }
 import ./sentence
 import ./story { Detail, Rank, Sketch, Story }
 import ./theory { Theory }
-import ./vocabulary { Meaning, Word, words_for }
+import ./vocabulary { Context, Meaning, Word }
 import ./wall { Place, Topic, Wall }
 
 pub type Command =
@@ -69,8 +69,7 @@ fn alone(verb: Verb, rest: [Str], take command: Command) -> Command {
 }
 
 fn parse_question(wall: Wall, typed: [Str]) -> Command {
-  vocabulary = words_for(wall, :question)
-  words = typed.map(word => look_up(word, vocabulary))
+  words = typed.map(word => look_up(wall, :question, word))
   (at, place) = only_mask(words) else fail Unclear.not_one_mask
   mask = wall.masks[place]
   is_bare_list = words.all(word => word.meaning is not :small)
@@ -107,7 +106,7 @@ fn only_mask(words: [Word]) -> (Size, Place)? {
 
 fn parse_accusation(wall: Wall, words: [Str]) -> Command {
   (witness, rest) = leading_mask(wall, words) else fail Unclear.no_eyewitness
-  values = meanings(rest, words_for(wall, :accusation))
+  values = meanings(wall, :accusation, rest)
   event = Story {
     thief: one_value(values, :thief),
     loot: one_value(values, :loot),
@@ -119,7 +118,7 @@ fn parse_accusation(wall: Wall, words: [Str]) -> Command {
 
 fn parse_theory(wall: Wall, words: [Str]) -> Command {
   (source, rest) = leading_mask(wall, words) else fail Unclear.no_source
-  values = meanings(rest, words_for(wall, :theory))
+  values = meanings(wall, :theory, rest)
   event = Sketch {
     thief: optional_value(values, :thief),
     loot: optional_value(values, :loot),
@@ -131,7 +130,7 @@ fn parse_theory(wall: Wall, words: [Str]) -> Command {
 
 fn parse_note(wall: Wall, words: [Str]) -> Command {
   (place, rest) = leading_mask(wall, words) else fail Unclear.incomplete_note
-  reply: Reply = match meanings(rest, words_for(wall, :note)) {
+  reply: Reply = match meanings(wall, :note, rest) {
     [:value(detail, rank)] => :heard(detail, rank)
     [:mask(teller)] => :told_by(teller)
     else => fail Unclear.incomplete_note
@@ -145,7 +144,7 @@ fn parse_note(wall: Wall, words: [Str]) -> Command {
 }
 
 fn leading_mask(wall: Wall, words: [Str]) -> (Place, [Str])? {
-  :mask(place) = look_up(try words.first(), words_for(wall, :subject)).meaning else return none
+  :mask(place) = look_up(wall, :subject, try words.first()).meaning else return none
   (place, words[1..])
 }
 
@@ -168,12 +167,15 @@ fn optional_value(values: [Meaning], detail: Detail) -> Rank? {
 }
 
 // Skips the small words.
-fn meanings(typed: [Str], vocabulary: [Word]) -> List<Meaning> {
-  typed.map(word => look_up(word, vocabulary).meaning).filter(meaning => meaning is not :small)
+fn meanings(wall: Wall, context: Context, typed: [Str]) -> List<Meaning> {
+  typed.filter_map(word => {
+    meaning = look_up(wall, context, word).meaning
+    if meaning is :small { none } else { some(meaning) }
+  })
 }
 
-fn look_up(typed: Str, vocabulary: [Word]) -> Word {
-  matches = vocabulary.filter(word => word.is_typed_as(typed))
+fn look_up(wall: Wall, context: Context, typed: Str) -> Word {
+  matches = context.matches(wall, typed)
   match matches {
     [only] => only
     [] => fail Unclear.unknown_word(typed)

@@ -1,7 +1,6 @@
 import ./deal { deal }
 import ./samples { cat, fox, king, sample_wall, truth }
 import ./speech
-import ./vocabulary { Context }
 
 fn parsed(line: Str) -> Command { parse(sample_wall(), line) }
 
@@ -231,7 +230,7 @@ test "a sentence that has a pronoun and no name questions nobody, with every mas
 test "i is read as imp if every other word is a topic, and otherwise the question is refused" {
   wall = deal(:easy, 1).wall
   bare: List<Str> = ["thief", "t", "loot", "lo", "hour", "hou", "all", "al", "who", "w"]
-  small = words_for(wall, :question).filter(word => word.meaning is :small).map(word => word.text)
+  small = Context.question.whole_words.map(word => word.text)
   others = bare + small + ["i", "imp", "pig", "zebra"]
   first = each(others)
   for words in [[first]] + others.map(second => List.filled(1, first) + [second]) {
@@ -295,9 +294,9 @@ test "a complaint quotes the word as it was typed" {
 
 test "any word that a complaint quotes is in the line" {
   start = each("", "fox ", "accuse ", "accuse fox ", "sup ", "sup fox ", "note ", "note fox ")
-  wall = sample_wall()
-  known = Context.all.flat_map(context => words_for(wall, context)).map(word => word.text)
-  for word in known + ["zebra", "b"] {
+  known = Context.all.flat_map(it => it.keywords + it.whole_words).map(word => word.text)
+  names = sample_wall().masks.map(mask => mask.face.name)
+  for word in known + names + ["zebra", "b"] {
     line = start + word
     if complaint(line).split('"').get(1) is some(quoted) { expect line.words().has(quoted) }
   }

@@ -42,10 +42,11 @@ const simpler_phrases = [
 ]
 
 fn simplify(words: [Str]) -> Text {
-  if words.is_empty() { return "" }
   var text = " {words.join(" ")} "
   for (phrase, simpler) in simpler_phrases {
-    text = text.replace(" {phrase} ", " {simpler} ").replace("  ", " ")
+    if text.contains(phrase) {
+      text = text.replace(" {phrase} ", " {simpler} ").replace("  ", " ")
+    }
   }
 
   text.trim()
