@@ -14,7 +14,7 @@ An `easy` case has 6 masks and 2 suspects, a `medium` one has 9 and 3, and a `ha
 ## How to play
 Each detail has a scale from 1 to 5, such as mouse, child, baker, guard, giant. A mask's habit is shown under it, and applies to one detail. `⇄` flips that detail on its scale, and `+` moves it up a step, as far as 5. `=` repeats it unchanged, and the mask blurts it out for free with its first answer.
 
-The eyewitness tells the truth, whatever its habit. It hides among the suspects (`*`), which won't say who told them. Look for the suspect whose story can't have come from the mask above, below or beside it. Most masks keep quiet about some detail, so you'll have to trace part of the story back through the masks that the eyewitness told. Your notebook has each reply in ink, with a `?` for what you can still ask and a `·` for what a mask won't say.
+The eyewitness tells the truth, whatever its habit. It hides among the suspects (`*`), which won't say who told them. Look for the suspect whose story can't have come from the mask above, below or beside it. Every suspect keeps quiet about some detail, and other masks may too, so you'll have to trace part of the story back through the masks that the eyewitness told. Your notebook has each reply in ink, with a `?` for what you can still ask and a `·` for what a mask won't say.
 
 | Type | To |
 |-|-|
@@ -81,7 +81,7 @@ The proofs start once a line or a key has been read, and stop before anything is
 - **The story is honest.** The eyewitness tells the true event, and every other mask tells a neighbor's story, changed only by its own habit.
 - **Your notebook is true.** It holds only true replies, and no typed line loses one. When the game decides that you've heard enough, or that your notebook rules out an accusation, it's right.
 - **Only the right accusation wins.** That or the third try ends a case, and the real story is then revealed.
-- **A slip is free.** Only a new question that the mask will answer, a new accusation of a suspect that isn't cleared, or a hint can change your count, tries, notebook or stars. The `help` page asks before it drops a case that you've worked on.
+- **A slip is free.** Only a new question that the mask will answer, a new accusation of a suspect that isn't cleared, or a hint can change your count, tries, notebook or stars. The `help` page asks before it drops an unfinished case that you've worked on.
 - **Hints are true.** They suggest only new questions that will be answered, never clear the eyewitness, and never name the wrong one.
 - **"It all fits" is never wrong.** That eyewitness and event could have given every reply in your notebook. What a mask really tells never clashes, if your penciled arrows are right.
 - **Nothing is given away.** Until the case is over, the game tells you only what follows from the wall, your moves and the replies that you got. Hints are left out of this proof, since they're chosen by looking at what really happened.

@@ -99,7 +99,7 @@ test "a word is refused, for free, in a kind of line that doesn't take it" {
   expect sitting.play("accuse imp saw a baker steal the pearl at dawn").contains("Solved!")
 }
 
-test "a question that lacks a topic, or has two masks or more than who, is refused for free" {
+test "a question with no topic, two masks, or who and another topic is refused, for free" {
   (line, complaint) = each(
     ("i", "Ask Imp what? Add thief, loot, hour, all or who."),
     ("i who thief", "Ask who told Imp on a line of its own."),
